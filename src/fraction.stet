@@ -1,0 +1,92 @@
+// Exact lengths of time, as fractions of a whole note, with no limit on their size.
+//
+// To add or compare lengths, count them in *ticks*: divide the whole note into so many equal parts
+// that each of the lengths is a whole number of them.
+import big { Nat }
+
+// A fraction is only put in lowest terms when it's shown, so `==` doesn't compare values.
+pub data Fraction { numerator: Nat, denominator: Nat } where not denominator.is_zero()
+
+pub fn Fraction.new(numerator: u64, denominator: u64) -> Fraction {
+  require denominator > 0
+  claim result.numerator.value() == numerator and result.denominator.value() == denominator
+
+  Fraction { numerator: Nat.from_u64(numerator), denominator: Nat.from_u64(denominator) }
+}
+
+// Says whether this fraction has the same value as `numerator / denominator`.
+pub spec fn Fraction.equals(self, numerator: Int, denominator: Int) -> Bool {
+  @numerator.value() * denominator == numerator * @denominator.value()
+}
+
+pub fn Fraction.is_less_than(self, other: Fraction) -> Bool {
+  claim result
+    == (@numerator.value() * other.denominator.value()
+      < other.numerator.value() * @denominator.value())
+
+  @numerator.mul(other.denominator).compare(other.numerator.mul(@denominator)) < 0
+}
+
+pub fn Fraction.times(self, other: Fraction) -> Fraction {
+  claim result.numerator.value() == @numerator.value() * other.numerator.value()
+  claim result.denominator.value() == @denominator.value() * other.denominator.value()
+
+  Fraction {
+    numerator: @numerator.mul(other.numerator),
+    denominator: @denominator.mul(other.denominator),
+  }
+}
+
+// Returns a number of ticks to the whole note in which all of these lengths can be counted.
+pub fn common_ticks(lengths: [Fraction]) -> Nat {
+  claim result.value() > 0
+
+  var multiple = Nat.from_u64(1)
+  for length in lengths {
+    invariant multiple.value() > 0
+
+    multiple = multiple.mul(divide_exactly(length.denominator, multiple.gcd(length.denominator)))
+  }
+
+  multiple
+}
+
+// Counts this length in ticks. `ticks_per_whole` has to come from `common_ticks`.
+pub fn Fraction.in_ticks(self, ticks_per_whole: Nat) -> Nat {
+  claim @equals(result.value(), ticks_per_whole.value())
+
+  divide_exactly(ticks_per_whole, @denominator).mul(@numerator)
+}
+
+pub fn sum(lengths: [Fraction]) -> Fraction {
+  ticks_per_whole = common_ticks(lengths)
+  var ticks = Nat.zero()
+  for length in lengths { ticks = ticks.add(length.in_ticks(ticks_per_whole)) }
+  Fraction { numerator: ticks, denominator: ticks_per_whole }
+}
+
+fn Fraction.in_lowest_terms(self) -> Fraction {
+  claim @equals(result.numerator.value(), result.denominator.value())
+
+  common = @numerator.gcd(@denominator)
+  Fraction {
+    numerator: divide_exactly(@numerator, common),
+    denominator: divide_exactly(@denominator, common),
+  }
+}
+
+pub Fraction is Shown {
+  fn text(self) -> Text {
+    lowest = @in_lowest_terms()
+    "{lowest.numerator}/{lowest.denominator}"
+  }
+}
+
+// The library's gcd isn't proved, so this checks the remainder. Nothing is ever rounded.
+fn divide_exactly(dividend: Nat, divisor: Nat) -> Nat {
+  claim result.value() * divisor.value() == dividend.value()
+
+  division = dividend.div_rem(divisor) else panic("a length was divided by zero")
+  if not division.remainder.is_zero() { panic("a length isn't a whole number of ticks") }
+  division.quotient
+}
