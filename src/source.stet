@@ -1,0 +1,58 @@
+// Splits the text of a piece into tokens, and points at them in messages.
+import printf
+
+// Lines and columns count from 1. A column counts bytes, and that's the same as characters up to
+// the first mistake, since only a comment may have anything but ASCII.
+pub data Token { text: Text, line: Int, column: Int }
+
+// A mistake in a piece, and the token that's to blame.
+pub data Problem { at: Token, message: Text }
+
+pub type Source { lines: List<Text> }
+
+const spaces = ascii_set(" \t\u{c}")
+const punctuation = ascii_set("|()~=+")
+const word_ends = ascii_set(" \t\u{c}|()~=+#")
+
+// How many bytes of a long line are shown on each side of a problem.
+const context_bytes = 60
+
+// A comment may be in any encoding, and lines may end with LF, CR LF or CR.
+pub fn Source.new(bytes: [u8]) -> Source {
+  text = bytes.utf8_lossy().replace("\r\n", "\n").replace("\r", "\n")
+  Source { lines: text.lines().map(line => Text(line)) }
+}
+
+// A token is a punctuation mark or a word. A comment runs from # to the end of its line.
+pub fn Source.tokens(self) -> List<Token> {
+  var tokens = List<Token>()
+  for index, line in @lines {
+    var start = line.skip(0, spaces)
+    while start < line.size and line[start] != '#' {
+      rest = line[start..]
+      size = if punctuation.has(rest[0]) { 1 } else { rest.find_in(word_ends) else rest.size }
+      tokens.push(Token { text: rest[..size], line: index + 1, column: start + 1 })
+      start = line.skip(start + size, spaces)
+    }
+  }
+
+  tokens
+}
+
+// Returns three lines: the place and the message, the line of the piece, and a mark under the
+// token.
+pub fn Source.describe(self, name: Str, problem: Problem) -> Text {
+  at = problem.at
+  line = @lines.get(at.line - 1) else ""  // An empty file has no lines.
+  start = at.column - 1
+  before = line[..start].last_bytes(context_bytes)
+  after = line[start + at.text.size..].first_bytes(context_bytes)
+  lead = if before.size < start { "...{before}" } else { "{before}" }
+  trail = if start + at.text.size + after.size < line.size { "{after}..." } else { "{after}" }
+  mark = " ".repeat(lead.char_count()) + "^".repeat(max(at.text.char_count(), 1))
+
+  heading = printable("{name}:{at.line}:{at.column}: {problem.message}")
+  "{heading}\n  {printable(lead + at.text + trail)}\n  {mark}"
+}
+
+fn printable(text: Str) -> Text { printf.replace_control_chars(text.replace("\t", " ")) }

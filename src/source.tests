@@ -1,0 +1,35 @@
+fn places(text: [u8]) -> Text {
+  Source(text).tokens().map(token => "{token.line}:{token.column} {token.text}").join(", ")
+}
+
+fn blame(text: Str, index: Int) -> Text {
+  source = Source(text)
+  source.describe("piece", Problem { at: source.tokens()[index], message: "wrong" })
+}
+
+test "punctuation needs no spaces around it" {
+  expect places("3:2(1/8.~r1/4)|") == "1:1 3:2, 1:4 (, 1:5 1/8., 1:9 ~, 1:10 r1/4, 1:14 ), 1:15 |"
+}
+
+test "a comment ends with its line, whatever ends that" {
+  newline = each("\n", "\r\n", "\r")
+  expect places("1/4# b | c{newline}\t1/8") == "1:1 1/4, 2:2 1/8"
+}
+
+test "a byte order mark and a comment that isn't UTF-8 are skipped" {
+  expect places(concat(["\u{feff}1/4 # Faur", [0xe9], "\n|"])) == "1:1 1/4, 2:1 |"
+}
+
+test "a problem is marked under its token, even after a tab" {
+  expect blame("|\n\t1/4 1/8. |", 2) == "piece:2:6: wrong\n   1/4 1/8. |\n       ^^^^"
+}
+
+test "only the middle of a long line is shown" {
+  lines = blame("1/4 ".repeat(100), 50).lines()
+  expect lines[1] == "  ...{"1/4 ".repeat(30)}1/4..."
+  expect lines[2] == "{" ".repeat(65)}^^^"
+}
+
+test "a piece can't send control codes to the terminal" {
+  expect blame("\u{1b}[2J", 0) == "piece:1:1: wrong\n  \u{fffd}[2J\n  ^^^^"
+}
