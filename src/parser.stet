@@ -1,0 +1,112 @@
+// Reads tokens as bars. This stops at the first mistake, and fails with a Problem.
+import big { Nat }
+import system
+import ./fraction { Fraction }
+import ./piece { Bar, Meter, Note }
+import ./source { Problem, Token }
+
+type Parser { tokens: [Token], position: Size = 0 }
+
+pub fn parse(tokens: [Token]) -> List<Bar> {
+  var parser = Parser { tokens }, bars = List<Bar>()
+  if not parser.eat("time") {
+    fail parser.expected("a time signature, such as \"time 2/4 = 1/4 + 1/4\"")
+  }
+
+  var meter = Frozen.of(parser.meter())
+  while parser.peek() is not none {
+    // Bar lines with nothing between them count as one.
+    if parser.eat("|") { continue }
+
+    if parser.eat("time") {
+      meter = Frozen.of(parser.meter())
+    } else {
+      bars.push(Bar { number: bars.size + 1, meter, notes: parser.notes() })
+    }
+  }
+
+  if bars.is_empty() { fail parser.expected("a bar of notes") }
+  bars
+}
+
+// Reads what follows the word "time", as in "7/8 = 2/8 + 2/8 + 3/8".
+fn Parser.meter(edit self) -> Meter {
+  (token, length) = @length("the length of a bar, such as 3/4")
+  if not @eat("=") {
+    fail @expected("\"=\" and the bar's beats, such as \"= 1/4 + 1/4\"")
+  }
+
+  var beats = List<Fraction>()
+  while beats.is_empty() or @eat("+") { beats.push(@length("the length of a beat, such as 1/4").1) }
+
+  total = fraction.sum(beats)
+  if total.is_less_than(length) or length.is_less_than(total) {
+    fail Problem { at: token, message: "the beats add up to {total}, but the bar is {token.text}" }
+  }
+
+  Meter { name: token.text, length, beats }
+}
+
+// Reads up to the next bar line, or to the end of the piece.
+fn Parser.notes(edit self) -> List<Note> {
+  var notes = List<Note>()
+  while notes.is_empty() or not @is_at_end_of_bar() { notes.push(@note()) }
+  notes
+}
+
+fn Parser.note(edit self) -> Note {
+  wanted = "a note such as 1/8, or a rest such as r1/8"
+  token = @peek() else fail @expected(wanted)
+  if token.text == "time" {
+    fail Problem { at: token, message: "the time can only change after a bar line" }
+  }
+
+  written = parse_length(token.text.trim_prefix("r")) else fail @expected(wanted)
+  @position += 1
+  Note { token, is_rest: token.text.starts_with("r"), written }
+}
+
+fn Parser.length(edit self, wanted: Str) -> (Token, Fraction) {
+  token = @peek() else fail @expected(wanted)
+  length = parse_length(token.text) else fail @expected(wanted)
+  @position += 1
+  (token, length)
+}
+
+fn parse_length(text: Str) -> Fraction? {
+  (numerator, denominator) = text.cut('/')
+  Fraction {
+    numerator: try parse_positive(numerator),
+    denominator: try parse_positive(try denominator),
+  }
+}
+
+fn parse_positive(digits: Str) -> Nat? {
+  number = try Nat.parse_decimal(digits, system.no_limit)
+  if number.is_zero() { none } else { number }
+}
+
+fn Parser.peek(self) -> Token? { @tokens.get(@position) }
+
+fn Parser.is_at(self, text: Str) -> Bool { @peek() is some(token) and token.text == text }
+
+fn Parser.is_at_end_of_bar(self) -> Bool { @peek() is none or @is_at("|") }
+
+fn Parser.eat(edit self, text: Str) -> Bool {
+  if not @is_at(text) { return false }
+  @position += 1
+  true
+}
+
+fn Parser.expected(self, wanted: Str) -> Problem {
+  if @peek() is some(token) {
+    return Problem { at: token, message: "expected {wanted}, but found \"{token.text}\"" }
+  }
+
+  end = match @tokens.last() {
+    some(last) => Token { text: "", line: last.line, column: last.column + last.text.size }
+    none => Token { text: "", line: 1, column: 1 }
+  }
+
+  Problem { at: end, message: "expected {wanted}, but the piece ends here" }
+}

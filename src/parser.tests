@@ -1,0 +1,62 @@
+import ./source { Source }
+
+const two_four = "time 2/4 = 1/4 + 1/4\n"
+
+fn bars_of(text: Str) -> List<Bar> { parse(Source(text).tokens()) }
+
+// Returns the lengths of the notes, with a bar line between bars.
+fn lengths(music: Str) -> Text {
+  bars_of(two_four + music)
+    .map(bar => bar.notes.map(note => "{note.written}").join(" "))
+    .join(" | ")
+}
+
+fn mistake(text: Str) -> Text {
+  _ = bars_of(text) catch problem {
+    return "{problem.at.line}:{problem.at.column}: {problem.message}"
+  }
+
+  "no mistake"
+}
+
+test "bar lines separate bars, and are optional at either end" {
+  expect lengths("1/4 r2/8 | 1/2") == "1/4 1/4 | 1/2"
+  expect lengths("| 1/4 1/4 |\n| 1/2 ||") == "1/4 1/4 | 1/2"
+}
+
+test "a rest begins with r" {
+  expect bars_of(two_four + "1/4 r1/4")[0].notes.map(note => note.is_rest) == [false, true]
+}
+
+test "a meter lasts until the next one" {
+  bars = bars_of(two_four + "1/2 | 1/2 | time 5/8 = 3/8 + 2/8 5/8 | 5/8")
+  expect bars.map(bar => "{bar.number}: {bar.meter.name}").join(", ")
+    == "1: 2/4, 2: 2/4, 3: 5/8, 4: 5/8"
+  expect bars[2].meter.beats.map(beat => "{beat}").join(" ") == "3/8 1/4"
+}
+
+test "the beats have to add up to the bar" {
+  expect mistake("time 3/4 = 1/4 + 1/4 1/4") == "1:6: the beats add up to 1/2, but the bar is 3/4"
+  expect mistake("time 6/8 = 3/8 + 4/8") == "1:6: the beats add up to 7/8, but the bar is 6/8"
+}
+
+test "a piece needs a meter and a bar" {
+  signature = "a time signature, such as \"time 2/4 = 1/4 + 1/4\""
+  expect mistake("") == "1:1: expected {signature}, but the piece ends here"
+  expect mistake("1/4") == "1:1: expected {signature}, but found \"1/4\""
+  expect mistake("time 2/4 1/4")
+    == "1:10: expected \"=\" and the bar's beats, such as \"= 1/4 + 1/4\", but found \"1/4\""
+  expect mistake("time 2/4 = 1/4 +")
+    == "1:17: expected the length of a beat, such as 1/4, but the piece ends here"
+  expect mistake(two_four + "|") == "2:2: expected a bar of notes, but the piece ends here"
+}
+
+test "the time can't change within a bar" {
+  expect mistake(two_four + "1/4 time") == "2:5: the time can only change after a bar line"
+}
+
+test "a length is two numbers above zero" {
+  word = each("4", "1/0", "0/4", "-1/4", "1/", "/4", "1/4/2", "r", "rr1/4", "½", "=")
+  expect mistake(two_four + "1/4 {word}")
+    == "2:5: expected a note such as 1/8, or a rest such as r1/8, but found \"{word}\""
+}
