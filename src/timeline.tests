@@ -1,0 +1,34 @@
+import ./fraction { Fraction }
+import ./parser
+import ./source { Source }
+
+fn fill_of(music: Str) -> Text {
+  timeline = Timeline(parser.parse(Source("time 2/4 = 1/4 + 1/4 {music}").tokens())[0])
+  denominator = timeline.ticks_per_whole
+  match timeline.fill() {
+    :full => "full"
+    :short(missing) => "short by {Fraction { numerator: missing, denominator }}"
+    :overfull(note, excess) => "note {note} by {Fraction { numerator: excess, denominator }}"
+  }
+}
+
+test "notes and rests that add up to the bar fill it" {
+  expect fill_of("1/4 r1/8 1/8") == "full"
+  expect fill_of("1/3 1/7 1/42") == "full"
+}
+
+test "a short bar says what's missing" { expect fill_of("1/4 1/16") == "short by 3/16" }
+
+test "the first note past the bar line is blamed, for its own excess" {
+  expect fill_of("1/1") == "note 0 by 1/2"
+  expect fill_of("1/4 1/8 1/4 1/2") == "note 2 by 1/8"
+}
+
+test "a note that ends on the bar line isn't blamed" {
+  expect fill_of("1/4 1/4 r1/64") == "note 2 by 1/64"
+}
+
+test "no excess is too small to notice" {
+  tiny = "1/1{"0".repeat(40)}"
+  expect fill_of("{tiny} 1/2") == "note 1 by {tiny}"
+}
