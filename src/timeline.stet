@@ -1,9 +1,10 @@
 // A bar with all of its lengths counted in ticks of one size, and how well its notes fill it.
 import big { Nat }
-import ./fraction
+import ./fraction { Fraction }
 import ./piece { Bar }
 
 pub data Timeline { ticks_per_whole: Nat, bar: Nat, notes: List<Nat> }
+  where not ticks_per_whole.is_zero()
 
 pub type Fill =
   | full
@@ -26,6 +27,12 @@ pub fn Timeline.new(bar: Bar) -> Timeline {
     bar: bar.meter.length.in_ticks(ticks_per_whole),
     notes: notes.map(length => length.in_ticks(ticks_per_whole)),
   }
+}
+
+pub fn Timeline.as_fraction(self, ticks: Nat) -> Fraction {
+  claim result.equals(ticks.value(), @ticks_per_whole.value())
+
+  Fraction { numerator: ticks, denominator: @ticks_per_whole }
 }
 
 pub fn Timeline.fill(self) -> Fill {

@@ -1,14 +1,12 @@
-import ./fraction { Fraction }
 import ./parser
 import ./source { Source }
 
 fn fill_of(music: Str) -> Text {
   timeline = Timeline(parser.parse(Source("time 2/4 = 1/4 + 1/4 {music}").tokens())[0])
-  denominator = timeline.ticks_per_whole
   match timeline.fill() {
     :full => "full"
-    :short(missing) => "short by {Fraction { numerator: missing, denominator }}"
-    :overfull(note, excess) => "note {note} by {Fraction { numerator: excess, denominator }}"
+    :short(missing) => "short by {timeline.as_fraction(missing)}"
+    :overfull(note, excess) => "note {note} by {timeline.as_fraction(excess)}"
   }
 }
 

@@ -1,0 +1,78 @@
+// These tests run the real main on a simulated machine.
+import server/scenarios { CommandResult, run_command }
+
+const two_four = "time 2/4 = 1/4 + 1/4\n"
+
+fn with_tool(scene: fn()) {
+  scenarios.run(main, autostart: false, files: [("long", two_four + "1/4 1/2")], scene)
+}
+
+test "a correct piece is listed, from standard input" with scenarios {
+  with_tool(() => {
+    expect run_command(each("", "-"), input: two_four + "1/4 r1/4 | 1/2 |")
+      == CommandResult { stdout: "bar 1: 1/4 r1/4\nbar 2: 1/2\n" }
+  })
+}
+
+test "a mistake in a file is reported with the file's name" with scenarios {
+  with_tool(() => {
+    expect run_command("long") == CommandResult {
+      exit_code: 1,
+      stdout: "bar 1 (overfull): 1/4 1/2\n",
+      stderr: """
+        long:2:5: bar 1 is overfull: this note exceeds 2/4 by 1/4
+          1/4 1/2
+              ^^^
+
+        """,
+    }
+  })
+}
+
+test "every faulty bar is reported, and doesn't upset the next" with scenarios {
+  with_tool(() => {
+    expect run_command("", input: two_four + "1/4 r3/8 1/4 | 1/2 |\n1/4 1/8 |") == CommandResult {
+      exit_code: 1,
+      stdout: "bar 1 (overfull): 1/4 r3/8 1/4\nbar 2: 1/2\nbar 3 (short): 1/4 1/8\n",
+      stderr: """
+        <stdin>:2:5: bar 1 is overfull: this rest exceeds 2/4 by 1/8, with 1 more to come
+          1/4 r3/8 1/4 | 1/2 |
+              ^^^^
+        <stdin>:3:5: bar 3 is 1/8 short of 2/4
+          1/4 1/8 |
+              ^^^
+
+        """,
+    }
+  })
+}
+
+test "a piece that can't be parsed isn't listed" with scenarios {
+  with_tool(() => {
+    expect run_command("", input: two_four + "1/2 | 4") == CommandResult {
+      exit_code: 1,
+      stderr: """
+        <stdin>:2:7: expected a note such as 1/8, or a rest such as r1/8, but found "4"
+          1/2 | 4
+                ^
+
+        """,
+    }
+  })
+}
+
+test "an empty piece doesn't pass" with scenarios {
+  with_tool(() => {
+    result = run_command("", input: each("", "\n", "# nothing yet"))
+    expect result.exit_code == 1
+    expect result.stderr.starts_with("<stdin>:1:1: expected a time signature")
+  })
+}
+
+test "a missing file or an unknown option exits with 2" with scenarios {
+  with_tool(() => {
+    expect run_command("x")
+      == CommandResult { exit_code: 2, stderr: "rhythm: \"x\": no such file or folder\n" }
+    expect run_command("--fast").exit_code == 2
+  })
+}

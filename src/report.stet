@@ -1,0 +1,49 @@
+// Checks a whole piece, and words the result.
+import ./parser
+import ./piece { Bar }
+import ./source { Problem, Source }
+import ./timeline { Fill, Timeline }
+
+// `listing` has a line for each bar. It's empty if the piece couldn't be parsed.
+pub data Report { listing: Text = "", problems: List<Problem> = [] }
+
+pub fn check(source: Source) -> Report {
+  bars = parser.parse(source.tokens()) catch problem { return Report { problems: [problem] } }
+  var report = Report {}
+  for bar in bars {
+    timeline = Timeline(bar)
+    fill = timeline.fill()
+    notes = bar.notes.map(note => note.token.text).join(" ")
+    report.listing.add("{heading(bar, fill)}: {notes}\n")
+    if fill_problem(bar, timeline, fill) is some(problem) { report.problems.push(problem) }
+  }
+
+  report
+}
+
+fn heading(bar: Bar, fill: Fill) -> Text {
+  match fill {
+    :full => "bar {bar.number}"
+    :short(_) => "bar {bar.number} (short)"
+    :overfull(_, _) => "bar {bar.number} (overfull)"
+  }
+}
+
+fn fill_problem(bar: Bar, timeline: Timeline, fill: Fill) -> Problem? {
+  match fill {
+    :full => none
+    :short(missing) => Problem {
+      at: bar.notes[bar.notes.size - 1].token,
+      message: "bar {bar.number} is {timeline.as_fraction(missing)} short of {bar.meter.name}",
+    }
+    :overfull(index, excess) => {
+      note = bar.notes[index]
+      kind = if note.is_rest { "rest" } else { "note" }
+      later = bar.notes.size - index - 1
+      var message = "bar {bar.number} is overfull: "
+      message.add("this {kind} exceeds {bar.meter.name} by {timeline.as_fraction(excess)}")
+      if later > 0 { message.add(", with {later} more to come") }
+      Problem { at: note.token, message }
+    }
+  }
+}
