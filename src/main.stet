@@ -10,7 +10,7 @@ const exit_mistakes: u8 = 1
 const exit_unreadable: u8 = 2
 const exit_output_lost: u8 = 3
 
-// Checks that each bar of a rhythm is filled exactly.
+// Checks that each bar of a rhythm is filled exactly, and prints its beam groups.
 data Options {
   file: cli.FileOrDash?,  // the piece, which is read from standard input if this is - or left out
 }

@@ -8,4 +8,11 @@ pub data Meter { name: Text, length: Fraction, beats: List<Fraction> }
 // A note or a rest.
 pub data Note { token: Token, is_rest: Bool, written: Fraction }
 
+// This goes by how the note is written, and not by how long it sounds.
+pub fn Note.can_be_beamed(self) -> Bool {
+  claim result == (not @is_rest and 4 * @written.numerator.value() < @written.denominator.value())
+
+  not @is_rest and @written.is_less_than(Fraction(1, 4))
+}
+
 pub data Bar { number: Int, meter: Frozen<Meter>, notes: List<Note> } where notes.size > 0

@@ -1,4 +1,6 @@
 // Checks a whole piece, and words the result.
+import ./beams
+import ./listing
 import ./parser
 import ./piece { Bar }
 import ./source { Problem, Source }
@@ -13,7 +15,7 @@ pub fn check(source: Source) -> Report {
   for bar in bars {
     timeline = Timeline(bar)
     fill = timeline.fill()
-    notes = bar.notes.map(note => note.token.text).join(" ")
+    notes = listing.with_beams(bar.notes, beams.find(bar.notes, timeline))
     report.listing.add("{heading(bar, fill)}: {notes}\n")
     if fill_problem(bar, timeline, fill) is some(problem) { report.problems.push(problem) }
   }

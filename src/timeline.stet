@@ -3,8 +3,8 @@ import big { Nat }
 import ./fraction { Fraction }
 import ./piece { Bar }
 
-pub data Timeline { ticks_per_whole: Nat, bar: Nat, notes: List<Nat> }
-  where not ticks_per_whole.is_zero()
+pub data Timeline { ticks_per_whole: Nat, bar: Nat, beats: List<Nat>, notes: List<Nat> }
+  where not ticks_per_whole.is_zero() and notes.all(length => not length.is_zero())
 
 pub type Fill =
   | full
@@ -17,14 +17,16 @@ pub fn Timeline.new(bar: Bar) -> Timeline {
   // Every length is counted exactly.
   spec whole = result.ticks_per_whole.value()
   claim whole > 0 and bar.meter.length.equals(result.bar.value(), whole)
-  claim result.notes.size == bar.notes.size
+  claim result.beats.size == bar.meter.beats.size and result.notes.size == bar.notes.size
+  claim every at, beat in bar.meter.beats { beat.equals(result.beats[at].value(), whole) }
   claim every at, note in bar.notes { note.written.equals(result.notes[at].value(), whole) }
 
   notes = bar.notes.map(note => note.written)
-  ticks_per_whole = fraction.common_ticks(notes + [bar.meter.length])
+  ticks_per_whole = fraction.common_ticks(notes + bar.meter.beats + [bar.meter.length])
   Timeline {
     ticks_per_whole,
     bar: bar.meter.length.in_ticks(ticks_per_whole),
+    beats: bar.meter.beats.map(length => length.in_ticks(ticks_per_whole)),
     notes: notes.map(length => length.in_ticks(ticks_per_whole)),
   }
 }
@@ -59,6 +61,58 @@ pub fn Timeline.fill(self) -> Fill {
   }
 
   if end.compare(@bar) == 0 { :full } else { :short(distance(end, @bar)) }
+}
+
+// Says whether the notes from `first` to `last` lie wholly within this beat.
+pub spec fn Timeline.lie_in(self, first: Int, last: Int, beat: Int) -> Bool {
+  0 <= first <= last < @notes.size
+    and 0 <= beat < @beats.size
+    and total(@beats[..beat]) <= total(@notes[..first])
+    and total(@notes[..=last]) <= total(@beats[..=beat])
+}
+
+// Returns the beat that each note lies in. That's none if it lasts over the end of a beat, or comes
+// after the last.
+pub fn Timeline.beat_of_each_note(self) -> List<Size?> {
+  claim result.size == @notes.size
+  claim every at in 0..@notes.size {
+    if result[at] is some(beat) { @lie_in(at, at, beat) }
+  }
+
+  claim every at in 0..@notes.size {
+    every beat in 0..@beats.size {
+      if @lie_in(at, at, beat) { result[at] == some(beat) }
+    }
+  }
+
+  var found = List<Size?>(), time = Nat.zero(), beats_begun: Size = 0, beat_end = Nat.zero()
+  for at, length in @notes {
+    invariant found.size == at and time.value() == total(@notes[..at])
+    invariant beats_begun <= @beats.size and beat_end.value() == total(@beats[..beats_begun])
+    invariant beats_begun == 0 or total(@beats[..beats_begun - 1]) <= time.value()
+    invariant every done in 0..at {
+      if found[done] is some(beat) { @lie_in(done, done, beat) }
+    }
+
+    invariant every done in 0..at {
+      every beat in 0..@beats.size {
+        if @lie_in(done, done, beat) { found[done] == some(beat) }
+      }
+    }
+
+    while beats_begun < @beats.size and beat_end.compare(time) <= 0 {
+      invariant beats_begun <= @beats.size and beat_end.value() == total(@beats[..beats_begun])
+      invariant beats_begun == 0 or total(@beats[..beats_begun - 1]) <= time.value()
+
+      beat_end = beat_end.add(@beats[beats_begun])
+      beats_begun += 1
+    }
+
+    time = time.add(length)
+    found.push(if time.compare(beat_end) <= 0 { beats_begun - 1 } else { none })
+  }
+
+  found
 }
 
 fn distance(from: Nat, to: Nat) -> Nat {

@@ -30,3 +30,8 @@ test "no excess is too small to notice" {
   tiny = "1/1{"0".repeat(40)}"
   expect fill_of("{tiny} 1/2") == "note 1 by {tiny}"
 }
+
+test "a note is in a beat only if all of it is" {
+  bar = parser.parse(Source("time 5/8 = 3/8 + 2/8  1/8 1/8 1/4 1/8 1/8").tokens())[0]
+  expect Timeline(bar).beat_of_each_note() == [some(0), some(0), none, some(1), none]
+}
