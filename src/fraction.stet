@@ -37,6 +37,33 @@ pub fn Fraction.times(self, other: Fraction) -> Fraction {
   }
 }
 
+// Adds half the value for the first dot, and half the previous addition for each further one.
+spec fn with_dots(ticks: Int, dots: Int) -> Int {
+  if dots <= 0 { ticks } else { ticks + with_dots(ticks / 2, dots - 1) }
+}
+
+pub fn Fraction.dotted(self, dots: Size) -> Fraction {
+  // Ticks of this size can be halved for each dot, with nothing left over.
+  spec fine = big.power(2, dots)
+  claim result.equals(with_dots(@numerator.value() * fine, dots), @denominator.value() * fine)
+
+  proof dots_add_up(@numerator.value(), dots)
+
+  // The additions always fall short of doubling the value by as much as the last of them.
+  Fraction {
+    numerator: @numerator.shl(dots + 1).checked_sub(@numerator) else never,
+    denominator: @denominator.shl(dots),
+  }
+}
+
+proof fn dots_add_up(last_addition: Int, dots: Int) {
+  require last_addition >= 0, dots >= 0
+  claim with_dots(last_addition * big.power(2, dots), dots)
+    == last_addition * big.power(2, dots + 1) - last_addition
+
+  if dots > 0 { dots_add_up(last_addition, dots - 1) }
+}
+
 // Returns a number of ticks to the whole note in which all of these lengths can be counted.
 pub fn common_ticks(lengths: [Fraction]) -> Nat {
   claim result.value() > 0

@@ -73,12 +73,19 @@ fn Parser.length(edit self, wanted: Str) -> (Token, Fraction) {
   (token, length)
 }
 
+// Reads a fraction and its dots, as in "1/4..".
 fn parse_length(text: Str) -> Fraction? {
-  (numerator, denominator) = text.cut('/')
-  Fraction {
+  dots_start = text.find_or_end('.')
+  dots = text[dots_start..]
+  if dots.bytes.any(byte => byte != '.') { return none }
+
+  (numerator, denominator) = text[..dots_start].cut('/')
+  plain = Fraction {
     numerator: try parse_positive(numerator),
     denominator: try parse_positive(try denominator),
   }
+
+  plain.dotted(dots.size)
 }
 
 fn parse_positive(digits: Str) -> Nat? {

@@ -56,7 +56,26 @@ test "the time can't change within a bar" {
 }
 
 test "a length is two numbers above zero" {
-  word = each("4", "1/0", "0/4", "-1/4", "1/", "/4", "1/4/2", "r", "rr1/4", "½", "=")
+  word = each(
+    "4",
+    "1/0",
+    "0/4",
+    "-1/4",
+    "1/",
+    "/4",
+    "1/4/2",
+    "r",
+    "rr1/4",
+    "½",
+    "=",
+    ".",
+    "1./4",
+    "1/4.5",
+  )
   expect mistake(two_four + "1/4 {word}")
     == "2:5: expected a note such as 1/8, or a rest such as r1/8, but found \"{word}\""
+}
+
+test "each dot adds half as much as the one before" {
+  expect lengths("1/4. 1/4.. r1/4... 3/8.") == "3/8 7/16 15/32 9/16"
 }

@@ -5,7 +5,7 @@ import ./source { Token }
 // `name` is the bar's length as it was declared, such as 6/8.
 pub data Meter { name: Text, length: Fraction, beats: List<Fraction> }
 
-// A note or a rest.
+// A note or a rest. Its written length includes its dots.
 pub data Note { token: Token, is_rest: Bool, written: Fraction }
 
 // This goes by how the note is written, and not by how long it sounds.
