@@ -5,7 +5,11 @@ import ./fraction { Fraction }
 import ./piece { Bar, Meter, Note }
 import ./source { Problem, Token }
 
-type Parser { tokens: [Token], position: Size = 0 }
+// `tuplets` has those that are still open, from the outermost.
+type Parser { tokens: [Token], position: Size = 0, tuplets: List<Tuplet> = [] }
+
+// Its `scale` includes those of the tuplets around it.
+type Tuplet { token: Token, scale: Fraction }
 
 pub fn parse(tokens: [Token]) -> List<Bar> {
   var parser = Parser { tokens }, bars = List<Bar>()
@@ -51,10 +55,16 @@ fn Parser.meter(edit self) -> Meter {
 fn Parser.notes(edit self) -> List<Note> {
   var notes = List<Note>()
   while notes.is_empty() or not @is_at_end_of_bar() { notes.push(@note()) }
+  if @tuplets.last() is some(tuplet) {
+    fail Problem { at: tuplet.token, message: "this tuplet isn't closed by the end of its bar" }
+  }
+
   notes
 }
 
+// Reads a note or a rest, with the tuplets that begin and end there.
 fn Parser.note(edit self) -> Note {
+  opens = @open_tuplets()
   wanted = "a note such as 1/8, or a rest such as r1/8"
   token = @peek() else fail @expected(wanted)
   if token.text == "time" {
@@ -63,8 +73,39 @@ fn Parser.note(edit self) -> Note {
 
   written = parse_length(token.text.trim_prefix("r")) else fail @expected(wanted)
   @position += 1
-  Note { token, is_rest: token.text.starts_with("r"), written }
+  is_rest = token.text.starts_with("r")
+  scale = @scale()
+  depth = @tuplets.size
+  closes = @close_tuplets()
+  Note { token, is_rest, written, scale, depth, opens, closes }
 }
+
+// Reads each "3:2(" that comes next, and returns their ratios.
+fn Parser.open_tuplets(edit self) -> List<Text> {
+  var ratios = List<Text>()
+  while @peek() is some(token) and token.text.has(':') {
+    scale = parse_ratio(token.text) else fail @expected("a tuplet's ratio, such as 3:2")
+    @position += 1
+    if not @eat("(") { fail @expected("\"(\" and the tuplet's notes") }
+    @tuplets.push(Tuplet { token, scale: @scale().times(scale) })
+    ratios.push(token.text)
+  }
+
+  ratios
+}
+
+// Reads each ")" that comes next, and returns how many there were.
+fn Parser.close_tuplets(edit self) -> Size {
+  var count: Size = 0
+  while @peek() is some(token) and @eat(")") {
+    _ = @tuplets.pop() else fail Problem { at: token, message: "there's no tuplet to close" }
+    count += 1
+  }
+
+  count
+}
+
+fn Parser.scale(self) -> Fraction { @tuplets.last()?.scale else Fraction(1, 1) }
 
 fn Parser.length(edit self, wanted: Str) -> (Token, Fraction) {
   token = @peek() else fail @expected(wanted)
@@ -86,6 +127,12 @@ fn parse_length(text: Str) -> Fraction? {
   }
 
   plain.dotted(dots.size)
+}
+
+// Three notes in the time of two, or "3:2", makes each 2/3 as long.
+fn parse_ratio(text: Str) -> Fraction? {
+  (notes, time) = text.cut(':')
+  Fraction { numerator: try parse_positive(try time), denominator: try parse_positive(notes) }
 }
 
 fn parse_positive(digits: Str) -> Nat? {

@@ -7,7 +7,7 @@ fn bars_of(text: Str) -> List<Bar> { parse(Source(text).tokens()) }
 // Returns the lengths of the notes, with a bar line between bars.
 fn lengths(music: Str) -> Text {
   bars_of(two_four + music)
-    .map(bar => bar.notes.map(note => "{note.written}").join(" "))
+    .map(bar => bar.notes.map(note => "{note.duration()}").join(" "))
     .join(" | ")
 }
 
@@ -78,4 +78,25 @@ test "a length is two numbers above zero" {
 
 test "each dot adds half as much as the one before" {
   expect lengths("1/4. 1/4.. r1/4... 3/8.") == "3/8 7/16 15/32 9/16"
+}
+
+test "a tuplet scales what's in it, and nothing else" {
+  expect lengths("1/8 3:2(1/8 r1/4 1/8.) 1/8 2:3 (1/8)") == "1/8 1/12 1/6 1/8 1/8 3/16"
+}
+
+test "the scales of nested tuplets multiply" {
+  expect lengths("3:2(1/4 5:4(1/16 7:4(1/32) 1/16) 1/4)") == "1/6 1/30 1/105 1/30 1/6"
+  expect lengths("3:2(3:2(1/4)) 1/4") == "1/9 1/4"
+}
+
+test "a tuplet has a ratio, and notes in parentheses within one bar" {
+  expect mistake(two_four + "3:0(1/8)")
+    == "2:1: expected a tuplet's ratio, such as 3:2, but found \"3:0\""
+  expect mistake(two_four + "3:2 1/8")
+    == "2:5: expected \"(\" and the tuplet's notes, but found \"1/8\""
+  expect mistake(two_four + "3:2()")
+    == "2:5: expected a note such as 1/8, or a rest such as r1/8, but found \")\""
+  expect mistake(two_four + "3:2(1/8))") == "2:9: there's no tuplet to close"
+  expect mistake(two_four + "1/4 3:2(3:2(1/8)" + each("", " | 1/8)"))
+    == "2:5: this tuplet isn't closed by the end of its bar"
 }

@@ -5,8 +5,18 @@ import ./source { Token }
 // `name` is the bar's length as it was declared, such as 6/8.
 pub data Meter { name: Text, length: Fraction, beats: List<Fraction> }
 
-// A note or a rest. Its written length includes its dots.
-pub data Note { token: Token, is_rest: Bool, written: Fraction }
+// A note or a rest.
+pub data Note {
+  token: Token,
+  is_rest: Bool,
+  written: Fraction,  // Its length with its dots, before any tuplet is applied.
+  scale: Fraction,    // What the tuplets around it multiply that by, all together.
+  depth: Size,        // How many tuplets are around it.
+  opens: List<Text>,  // The ratios of those that begin with it, from the outermost.
+  closes: Size,       // How many end with it.
+}
+
+pub fn Note.duration(self) -> Fraction { @written.times(@scale) }
 
 // This goes by how the note is written, and not by how long it sounds.
 pub fn Note.can_be_beamed(self) -> Bool {

@@ -50,3 +50,29 @@ test "a hundred dots still leave an exact gap" {
   expect checked(two_four + "{note} {gap}") == "bar 1: {note} {gap}"
   expect checked(two_four + note) == "bar 1 (short): {note}; 2:1: bar 1 is {gap} short of 2/4"
 }
+
+test "beams go by written length, and beats by real time" {
+  expect checked("time 2/4 = 2/4  3:2(1/4 1/4 1/4)") == "bar 1: 3:2(1/4 1/4 1/4)"
+  expect checked("time 2/4 = 2/4  1:2(1/8 1/8)") == "bar 1: 1:2([1/8 1/8])"
+  expect checked(two_four + "6:4({"1/8 ".repeat(6)})") == "bar 1: 6:4([1/8 1/8 1/8] [1/8 1/8 1/8])"
+}
+
+test "a beam may hold a tuplet, or begin or end inside one" {
+  expect checked(two_four + "1/8 3:2(1/16 1/16 1/16) 3:2(3:2(1/16 1/16 1/16) 1/8 1/8)")
+    == "bar 1: [1/8 3:2(1/16 1/16 1/16)] 3:2([3:2(1/16 1/16 1/16) 1/8 1/8])"
+  expect checked(two_four + "1/8 6:4({"1/16 ".repeat(6)}) 1/8")
+    == "bar 1: [1/8 6:4(1/16 1/16 1/16] [1/16 1/16 1/16) 1/8]"
+}
+
+test "a note inside nested tuplets is blamed, with the excess in real time" {
+  expect checked(two_four + "1/4 3:2(1/4 5:4(1/8 1/8))")
+    == "bar 1 (overfull): 1/4 3:2(1/4 5:4(1/8 1/8)); "
+      + "2:21: bar 1 is overfull: this note exceeds 2/4 by 1/20"
+}
+
+test "triplets fill a bar exactly, however deeply they nest" {
+  // Each level puts a triplet in the place of its last two notes.
+  depth = 200
+  report = check(Source(two_four + "3:2(1/4 ".repeat(depth) + "1/4 1/4" + ")".repeat(depth)))
+  expect report.problems == []
+}

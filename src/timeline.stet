@@ -19,9 +19,9 @@ pub fn Timeline.new(bar: Bar) -> Timeline {
   claim whole > 0 and bar.meter.length.equals(result.bar.value(), whole)
   claim result.beats.size == bar.meter.beats.size and result.notes.size == bar.notes.size
   claim every at, beat in bar.meter.beats { beat.equals(result.beats[at].value(), whole) }
-  claim every at, note in bar.notes { note.written.equals(result.notes[at].value(), whole) }
+  claim every at, note in bar.notes { note.duration().equals(result.notes[at].value(), whole) }
 
-  notes = bar.notes.map(note => note.written)
+  notes = bar.notes.map(note => note.duration())
   ticks_per_whole = fraction.common_ticks(notes + bar.meter.beats + [bar.meter.length])
   Timeline {
     ticks_per_whole,
