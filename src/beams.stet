@@ -40,8 +40,8 @@ pub fn find(notes: [Note], timeline: Timeline) -> List<Beam> {
   // No beat boundary falls between the start of a beam's first note and the end of its last.
   claim every beam in result {
     every count in 0..=timeline.beats.size {
-      total(timeline.beats[..count]) <= total(timeline.notes[..beam.first])
-        or total(timeline.beats[..count]) >= total(timeline.notes[..=beam.last])
+      total(timeline.beats[..count]) <= timeline.time_after(beam.first)
+        or total(timeline.beats[..count]) >= timeline.time_after(beam.last + 1)
     }
   }
 

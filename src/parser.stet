@@ -2,7 +2,7 @@
 import big { Nat }
 import system
 import ./fraction { Fraction }
-import ./piece { Bar, Meter, Note }
+import ./piece { Bar, Mark, Meter, Note }
 import ./source { Problem, Token }
 
 // `tuplets` has those that are still open, from the outermost.
@@ -25,12 +25,24 @@ pub fn parse(tokens: [Token]) -> List<Bar> {
     if parser.eat("time") {
       meter = Frozen.of(parser.meter())
     } else {
-      bars.push(Bar { number: bars.size + 1, meter, notes: parser.notes() })
+      mark = parser.mark()
+      number = next_bar_number(bars, mark)
+      bars.push(Bar { number, meter, mark, notes: parser.notes() })
     }
   }
 
   if bars.is_empty() { fail parser.expected("a bar of notes") }
   bars
+}
+
+// As in print, a pickup that opens the piece comes before bar 1.
+fn next_bar_number(earlier: [Bar], mark: Mark?) -> Int {
+  if earlier.last() is some(previous) { return previous.number + 1 }
+  if mark == :pickup { 0 } else { 1 }
+}
+
+fn Parser.mark(edit self) -> Mark? {
+  if @eat("pickup") { :pickup } else if @eat("partial") { :partial } else { none }
 }
 
 // Reads what follows the word "time", as in "7/8 = 2/8 + 2/8 + 3/8".
@@ -67,8 +79,8 @@ fn Parser.note(edit self) -> Note {
   opens = @open_tuplets()
   wanted = "a note such as 1/8, or a rest such as r1/8"
   token = @peek() else fail @expected(wanted)
-  if token.text == "time" {
-    fail Problem { at: token, message: "the time can only change after a bar line" }
+  if token.text is "time" | "pickup" | "partial" {
+    fail Problem { at: token, message: "\"{token.text}\" can only come at the start of a bar" }
   }
 
   written = parse_length(token.text.trim_prefix("r")) else fail @expected(wanted)

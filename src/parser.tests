@@ -51,8 +51,9 @@ test "a piece needs a meter and a bar" {
   expect mistake(two_four + "|") == "2:2: expected a bar of notes, but the piece ends here"
 }
 
-test "the time can't change within a bar" {
-  expect mistake(two_four + "1/4 time") == "2:5: the time can only change after a bar line"
+test "a change of time or a mark can't come within a bar" {
+  word = each("time", "pickup", "partial")
+  expect mistake(two_four + "1/4 {word}") == "2:5: \"{word}\" can only come at the start of a bar"
 }
 
 test "a length is two numbers above zero" {

@@ -25,4 +25,8 @@ pub fn Note.can_be_beamed(self) -> Bool {
   not @is_rest and @written.is_less_than(Fraction(1, 4))
 }
 
-pub data Bar { number: Int, meter: Frozen<Meter>, notes: List<Note> } where notes.size > 0
+// Only a marked bar may be short. A pickup lacks its beginning, and a partial bar its end.
+pub type Mark = pickup | partial
+
+pub data Bar { number: Int, meter: Frozen<Meter>, mark: Mark?, notes: List<Note> }
+  where notes.size > 0

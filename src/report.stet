@@ -26,7 +26,7 @@ pub fn check(source: Source) -> Report {
 fn heading(bar: Bar, fill: Fill) -> Text {
   match fill {
     :full => "bar {bar.number}"
-    :short(_) => "bar {bar.number} (short)"
+    :short(_) => "bar {bar.number} ({bar.mark?.name else "short"})"
     :overfull(_, _) => "bar {bar.number} (overfull)"
   }
 }
@@ -34,6 +34,7 @@ fn heading(bar: Bar, fill: Fill) -> Text {
 fn fill_problem(bar: Bar, timeline: Timeline, fill: Fill) -> Problem? {
   match fill {
     :full => none
+    :short(_) if bar.mark is not none => none
     :short(missing) => Problem {
       at: bar.notes[bar.notes.size - 1].token,
       message: "bar {bar.number} is {timeline.as_fraction(missing)} short of {bar.meter.name}",

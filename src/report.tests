@@ -76,3 +76,20 @@ test "triplets fill a bar exactly, however deeply they nest" {
   report = check(Source(two_four + "3:2(1/4 ".repeat(depth) + "1/4 1/4" + ")".repeat(depth)))
   expect report.problems == []
 }
+
+test "a pickup is beamed from the end of its bar, and a partial bar from the start" {
+  expect checked(two_four + "pickup 1/8 1/8 1/8 | 1/2 | partial 1/8 1/8 1/8")
+    == "bar 0 (pickup): 1/8 [1/8 1/8]; bar 1: 1/2; bar 2 (partial): [1/8 1/8] 1/8"
+}
+
+test "only an opening pickup is bar 0" {
+  expect checked(two_four + "partial 1/4 | pickup 1/4")
+    == "bar 1 (partial): 1/4; bar 2 (pickup): 1/4"
+}
+
+test "a marked bar may be full, but not overfull" {
+  mark = each("pickup", "partial")
+  expect checked(two_four + "1/2 | {mark} 1/2 | {mark}\n1/2 1/8")
+    == "bar 1: 1/2; bar 2: 1/2; bar 3 (overfull): 1/2 1/8; "
+      + "3:5: bar 3 is overfull: this note exceeds 2/4 by 1/8"
+}

@@ -3,8 +3,13 @@ import big { Nat }
 import ./fraction { Fraction }
 import ./piece { Bar }
 
-pub data Timeline { ticks_per_whole: Nat, bar: Nat, beats: List<Nat>, notes: List<Nat> }
-  where not ticks_per_whole.is_zero() and notes.all(length => not length.is_zero())
+pub data Timeline {
+  ticks_per_whole: Nat,
+  bar: Nat,
+  beats: List<Nat>,
+  start: Nat,  // How far into the bar the first note begins.
+  notes: List<Nat>,
+} where not ticks_per_whole.is_zero() and notes.all(length => not length.is_zero())
 
 pub type Fill =
   | full
@@ -12,6 +17,13 @@ pub type Fill =
   | overfull(note: Size, excess: Nat)  // The first note to pass the bar line, and by how much.
 
 pub spec fn total(lengths: [Nat]) -> Int { lengths.sum(length => length.value()) }
+
+// The time in the bar at which its first `count` notes are over.
+pub spec fn Timeline.time_after(self, count: Int) -> Int {
+  require 0 <= count <= @notes.size
+
+  @start.value() + total(@notes[..count])
+}
 
 pub fn Timeline.new(bar: Bar) -> Timeline {
   // Every length is counted exactly.
@@ -21,14 +33,25 @@ pub fn Timeline.new(bar: Bar) -> Timeline {
   claim every at, beat in bar.meter.beats { beat.equals(result.beats[at].value(), whole) }
   claim every at, note in bar.notes { note.duration().equals(result.notes[at].value(), whole) }
 
+  // A pickup that's short ends at the bar line. Any other bar starts on its first beat.
+  claim if bar.mark == :pickup and total(result.notes) < result.bar.value() {
+    result.time_after(result.notes.size) == result.bar.value()
+  } else {
+    result.start.value() == 0
+  }
+
   notes = bar.notes.map(note => note.duration())
   ticks_per_whole = fraction.common_ticks(notes + bar.meter.beats + [bar.meter.length])
-  Timeline {
+  var timeline = Timeline {
     ticks_per_whole,
     bar: bar.meter.length.in_ticks(ticks_per_whole),
     beats: bar.meter.beats.map(length => length.in_ticks(ticks_per_whole)),
+    start: Nat.zero(),
     notes: notes.map(length => length.in_ticks(ticks_per_whole)),
   }
+
+  if bar.mark == :pickup and timeline.fill() is :short(missing) { timeline.start = missing }
+  timeline
 }
 
 pub fn Timeline.as_fraction(self, ticks: Nat) -> Fraction {
@@ -67,8 +90,8 @@ pub fn Timeline.fill(self) -> Fill {
 pub spec fn Timeline.lie_in(self, first: Int, last: Int, beat: Int) -> Bool {
   0 <= first <= last < @notes.size
     and 0 <= beat < @beats.size
-    and total(@beats[..beat]) <= total(@notes[..first])
-    and total(@notes[..=last]) <= total(@beats[..=beat])
+    and total(@beats[..beat]) <= @time_after(first)
+    and @time_after(last + 1) <= total(@beats[..=beat])
 }
 
 // Returns the beat that each note lies in. That's none if it lasts over the end of a beat, or comes
@@ -85,9 +108,9 @@ pub fn Timeline.beat_of_each_note(self) -> List<Size?> {
     }
   }
 
-  var found = List<Size?>(), time = Nat.zero(), beats_begun: Size = 0, beat_end = Nat.zero()
+  var found = List<Size?>(), time = @start, beats_begun: Size = 0, beat_end = Nat.zero()
   for at, length in @notes {
-    invariant found.size == at and time.value() == total(@notes[..at])
+    invariant found.size == at and time.value() == @time_after(at)
     invariant beats_begun <= @beats.size and beat_end.value() == total(@beats[..beats_begun])
     invariant beats_begun == 0 or total(@beats[..beats_begun - 1]) <= time.value()
     invariant every done in 0..at {
