@@ -17,7 +17,8 @@ pub fn with_beams(notes: [Note], beams: [Beam]) -> Text {
 
   var words = List<Text>()
   for at, note in notes {
-    words.push(before[at].join("") + note.token.text + after[at])
+    tie = if note.is_tied { "~" } else { "" }
+    words.push(before[at].join("") + note.token.text + tie + after[at])
   }
 
   words.join(" ")

@@ -5,8 +5,12 @@ import ./fraction { Fraction }
 import ./piece { Bar, Mark, Meter, Note }
 import ./source { Problem, Token }
 
-// `tuplets` has those that are still open, from the outermost.
-type Parser { tokens: [Token], position: Size = 0, tuplets: List<Tuplet> = [] }
+type Parser {
+  tokens: [Token],
+  position: Size = 0,
+  tuplets: List<Tuplet> = [],  // Those that are still open, from the outermost.
+  tie: Token? = none,          // A tie that's waiting for its second note.
+}
 
 // Its `scale` includes those of the tuplets around it.
 type Tuplet { token: Token, scale: Fraction }
@@ -29,6 +33,10 @@ pub fn parse(tokens: [Token]) -> List<Bar> {
       number = next_bar_number(bars, mark)
       bars.push(Bar { number, meter, mark, notes: parser.notes() })
     }
+  }
+
+  if parser.tie is some(tie) {
+    fail Problem { at: tie, message: "this tie has no note after it" }
   }
 
   if bars.is_empty() { fail parser.expected("a bar of notes") }
@@ -74,7 +82,7 @@ fn Parser.notes(edit self) -> List<Note> {
   notes
 }
 
-// Reads a note or a rest, with the tuplets that begin and end there.
+// Reads a note or a rest, with its tie and the tuplets that begin and end there.
 fn Parser.note(edit self) -> Note {
   opens = @open_tuplets()
   wanted = "a note such as 1/8, or a rest such as r1/8"
@@ -88,8 +96,18 @@ fn Parser.note(edit self) -> Note {
   is_rest = token.text.starts_with("r")
   scale = @scale()
   depth = @tuplets.size
-  closes = @close_tuplets()
-  Note { token, is_rest, written, scale, depth, opens, closes }
+
+  // A tie may come before or after the end of a tuplet.
+  was_tied = @tie is not none
+  var closes = @close_tuplets()
+  @tie = if @peek() is some(tie) and @eat("~") { tie } else { none }
+  closes += @close_tuplets()
+  is_tied = @tie is not none
+  if is_rest and (was_tied or is_tied) {
+    fail Problem { at: token, message: "a rest can't be tied" }
+  }
+
+  Note { token, is_rest, is_tied, written, scale, depth, opens, closes }
 }
 
 // Reads each "3:2(" that comes next, and returns their ratios.

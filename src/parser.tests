@@ -101,3 +101,11 @@ test "a tuplet has a ratio, and notes in parentheses within one bar" {
   expect mistake(two_four + "1/4 3:2(3:2(1/8)" + each("", " | 1/8)"))
     == "2:5: this tuplet isn't closed by the end of its bar"
 }
+
+test "a tie needs a note on each side" {
+  expect mistake(two_four + "r1/4~ 1/4") == "2:1: a rest can't be tied"
+  expect mistake(two_four + "1/2~ | r1/2") == "2:8: a rest can't be tied"
+  expect mistake(two_four + "1/2~" + each("", " |")) == "2:4: this tie has no note after it"
+  expect mistake(two_four + each("1/2 |~ 1/2", "1/4 ~~ 1/4"))
+    == "2:6: expected a note such as 1/8, or a rest such as r1/8, but found \"~\""
+}

@@ -9,6 +9,7 @@ pub data Meter { name: Text, length: Fraction, beats: List<Fraction> }
 pub data Note {
   token: Token,
   is_rest: Bool,
+  is_tied: Bool,      // Whether a tie joins it to the next note, which may be in the next bar.
   written: Fraction,  // Its length with its dots, before any tuplet is applied.
   scale: Fraction,    // What the tuplets around it multiply that by, all together.
   depth: Size,        // How many tuplets are around it.

@@ -4,19 +4,22 @@ import ./listing
 import ./parser
 import ./piece { Bar }
 import ./source { Problem, Source }
+import ./ties { Sound }
 import ./timeline { Fill, Timeline }
 
-// `listing` has a line for each bar. It's empty if the piece couldn't be parsed.
+// `listing` has a line for each bar and each tied sound. It's empty if the piece can't be parsed.
 pub data Report { listing: Text = "", problems: List<Problem> = [] }
 
 pub fn check(source: Source) -> Report {
   bars = parser.parse(source.tokens()) catch problem { return Report { problems: [problem] } }
   var report = Report {}
-  for bar in bars {
+  sounds = ties.sounds_by_bar(bars)
+  for index, bar in bars {
     timeline = Timeline(bar)
     fill = timeline.fill()
     notes = listing.with_beams(bar.notes, beams.find(bar.notes, timeline))
     report.listing.add("{heading(bar, fill)}: {notes}\n")
+    for sound in sounds[index] { report.listing.add(sound_line(bar, sound)) }
     if fill_problem(bar, timeline, fill) is some(problem) { report.problems.push(problem) }
   }
 
@@ -29,6 +32,11 @@ fn heading(bar: Bar, fill: Fill) -> Text {
     :short(_) => "bar {bar.number} ({bar.mark?.name else "short"})"
     :overfull(_, _) => "bar {bar.number} (overfull)"
   }
+}
+
+fn sound_line(bar: Bar, sound: Sound) -> Text {
+  ending = if sound.last_bar == bar.number { "" } else { ", ending in bar {sound.last_bar}" }
+  "  tie: {sound.notes.join("~")} is one sound of {sound.length}{ending}\n"
 }
 
 fn fill_problem(bar: Bar, timeline: Timeline, fill: Fill) -> Problem? {

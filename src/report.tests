@@ -93,3 +93,25 @@ test "a marked bar may be full, but not overfull" {
     == "bar 1: 1/2; bar 2: 1/2; bar 3 (overfull): 1/2 1/8; "
       + "3:5: bar 3 is overfull: this note exceeds 2/4 by 1/8"
 }
+
+test "a tie crosses a beat boundary, and the beams don't" {
+  expect checked(two_four + "1/8 1/8~1/8 1/8")
+    == "bar 1: [1/8 1/8~] [1/8 1/8];   tie: 1/8~1/8 is one sound of 1/4"
+}
+
+test "a chain of ties is one sound, across bar lines and a change of time" {
+  expect checked(two_four + "1/4 1/4~ | 1/2~ | {three_four} 1/8 1/8~ 1/2")
+    == "bar 1: 1/4 1/4~;   tie: 1/4~1/2~1/8 is one sound of 7/8, ending in bar 3; bar 2: 1/2~; "
+      + "bar 3: [1/8 1/8~] 1/2;   tie: 1/8~1/2 is one sound of 5/8"
+}
+
+test "a tie may lead out of a tuplet" {
+  expect checked(two_four + "3:2(1/4 1/8{each("~)", ")~")} 1/4")
+    == "bar 1: 3:2(1/4 1/8~) 1/4;   tie: 1/8~1/4 is one sound of 1/3"
+}
+
+test "of two tied notes, the one that passes the bar line is blamed" {
+  expect checked(two_four + "1/2~ 1/8")
+    == "bar 1 (overfull): 1/2~ 1/8;   tie: 1/2~1/8 is one sound of 5/8; "
+      + "2:6: bar 1 is overfull: this note exceeds 2/4 by 1/8"
+}
