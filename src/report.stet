@@ -5,26 +5,37 @@ import ./parser
 import ./piece { Bar }
 import ./source { Problem, Source }
 import ./ties { Sound }
-import ./timeline { Fill, Timeline }
+import ./timeline { Fill, Timeline, total }
 
 // `listing` has a line for each bar and each tied sound. It's empty if the piece can't be parsed.
 pub data Report { listing: Text = "", problems: List<Problem> = [] }
 
 pub fn check(source: Source) -> Report {
   bars = parser.parse(source.tokens()) catch problem { return Report { problems: [problem] } }
+  check_bars(bars)
+}
+
+fn check_bars(bars: [Bar]) -> Report {
+  // Each bar's problem is reported, in order, and nothing else is.
+  claim result.problems == bars.filter_map(bar => problem_in(bar))
+
   var report = Report {}
   sounds = ties.sounds_by_bar(bars)
   for index, bar in bars {
+    invariant report.problems == bars[..index].filter_map(done => problem_in(done))
+
     timeline = Timeline(bar)
-    fill = timeline.fill()
     notes = listing.with_beams(bar.notes, beams.find(bar.notes, timeline))
-    report.listing.add("{heading(bar, fill)}: {notes}\n")
+    report.listing.add("{heading(bar, timeline.fill())}: {notes}\n")
     for sound in sounds[index] { report.listing.add(sound_line(bar, sound)) }
-    if fill_problem(bar, timeline, fill) is some(problem) { report.problems.push(problem) }
+    if fill_problem(bar, timeline) is some(problem) { report.problems.push(problem) }
   }
 
   report
 }
+
+// For the claims above. The loop itself shares each timeline with the beams.
+fn problem_in(bar: Bar) -> Problem? { fill_problem(bar, Timeline(bar)) }
 
 fn heading(bar: Bar, fill: Fill) -> Text {
   match fill {
@@ -39,8 +50,17 @@ fn sound_line(bar: Bar, sound: Sound) -> Text {
   "  tie: {sound.notes.join("~")} is one sound of {sound.length}{ending}\n"
 }
 
-fn fill_problem(bar: Bar, timeline: Timeline, fill: Fill) -> Problem? {
-  match fill {
+fn fill_problem(bar: Bar, timeline: Timeline) -> Problem? {
+  require bar.notes.size == timeline.notes.size
+
+  // A full bar passes, and so does a short one that's marked. No other does.
+  spec gap = timeline.bar.value() - total(timeline.notes)
+  claim (result is none) == (gap == 0 or (gap > 0 and bar.mark is not none))
+  claim if timeline.fill() is :overfull(index, _) {
+    result is some(problem) and problem.at == bar.notes[index].token
+  }
+
+  match timeline.fill() {
     :full => none
     :short(_) if bar.mark is not none => none
     :short(missing) => Problem {
