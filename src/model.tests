@@ -1,0 +1,214 @@
+// Compares the checker with a slow and obvious model of the rules, on generated pieces. The model
+// shares no code with the checker, and counts time in ticks of one fixed size.
+import ./report
+import ./source { Source }
+
+// Every length that's generated below is a whole number of these.
+const whole = 4096 * 27 * 125
+const max_tuplet_depth = 3
+
+table Value     | denominator: Int {
+  sixteenth     | 16
+  eighth        | 8
+  thirty_second | 32
+  quarter       | 4
+}
+
+table Ratio  | notes: Int | time: Int {
+  triplet    | 3          | 2
+  quintuplet | 5          | 4
+  duplet     | 2          | 3
+}
+
+type Dots = Int where 0 <= it <= 2
+type Eighths = Int where 1 <= it <= 4
+type Kind = plain | also_plain | tied | rest
+type Start = unmarked | pickup | partial
+
+// A note may open a tuplet, and may close the innermost one.
+data DrawnNote { value: Value, dots: Dots, kind: Kind, opens: Ratio?, closes: Bool }
+
+// If `is_topped_up`, a bar that has room gets a last note that fills it.
+data DrawnBar { beats: List<Eighths>, start: Start, notes: List<DrawnNote>, is_topped_up: Bool }
+  where beats.size > 0 and notes.size > 0
+
+// `text` is the note alone, and `before` and `after` are the tuplet marks around it.
+data ModelNote {
+  text: Text,
+  written: Int,
+  ticks: Int,
+  is_rest: Bool = false,
+  is_tied: Bool = false,
+  before: Text = "",
+  after: Text = "",
+}
+
+data ModelBar { number: Int, beats: List<Int>, start: Start, notes: List<ModelNote> }
+
+fn shown(ticks: Int) -> Text { "{ticks / ticks.gcd(whole)}/{whole / ticks.gcd(whole)}" }
+
+fn model_notes(bar: DrawnBar) -> List<ModelNote> {
+  var notes = List<ModelNote>(), open = List<Ratio>()
+  for at, drawn in bar.notes {
+    var before = "", after = ""
+    if drawn.opens is some(ratio) and open.size < max_tuplet_depth {
+      open.push(ratio)
+      before = "{ratio.notes}:{ratio.time}("
+    }
+
+    var written = whole / drawn.value.denominator, addition = written
+    for _ in 0..drawn.dots {
+      addition /= 2
+      written += addition
+    }
+
+    var ticks = written
+    for ratio in open { ticks = ticks * ratio.time / ratio.notes }
+    if drawn.closes and open.pop() is not none { after = ")" }
+    if at == bar.notes.size - 1 { after += ")".repeat(open.size) }
+
+    is_rest = drawn.kind == :rest
+    text = "{if is_rest { "r" } else { "" }}1/{drawn.value.denominator}{".".repeat(drawn.dots)}"
+    is_tied = drawn.kind == :tied
+    notes.push(ModelNote { text, written, ticks, is_rest, is_tied, before, after })
+  }
+
+  room = bar.beats.sum() * whole / 8 - notes.sum(note => note.ticks)
+  if bar.is_topped_up and room > 0 {
+    notes.push(ModelNote { text: shown(room), written: room, ticks: room })
+  }
+
+  notes
+}
+
+fn model_bars(drawn: [DrawnBar]) -> List<ModelBar> {
+  var bars = List<ModelBar>()
+  for at, bar in drawn {
+    number = if drawn[0].start == :pickup { at } else { at + 1 }
+    beats = bar.beats.map(eighths => eighths * whole / 8)
+    bars.push(ModelBar { number, beats, start: bar.start, notes: model_notes(bar) })
+  }
+
+  // A tie to a rest or to nothing is refused, which the parser's tests cover.
+  var can_tie = false
+  for index in reverse 0..bars.size {
+    for at in reverse 0..bars[index].notes.size {
+      edit note = bars[index].notes[at]
+      note.is_tied = note.is_tied and can_tie
+      can_tie = not note.is_rest
+    }
+  }
+
+  bars
+}
+
+fn ModelNote.spelling(self) -> Text { "{@before}{@text}{if @is_tied { "~" } else { "" }}{@after}" }
+
+fn ModelBar.name(self) -> Text { "{@beats.sum() * 8 / whole}/8" }
+
+fn ModelBar.ticks_of_first(self, count: Int) -> Int { @notes[..count].sum(note => note.ticks) }
+
+fn ModelBar.room(self) -> Int { @beats.sum() - @ticks_of_first(@notes.size) }
+
+// The meter has a line to itself, and so does each note, so a problem's line says who's blamed.
+fn ModelBar.source(self) -> Text {
+  mark = if @start == :unmarked { "" } else { @start.name }
+  notes = @notes.map(note => note.spelling()).join("\n")
+  "time {@name()} = {@beats.map(beat => shown(beat)).join(" + ")} {mark}\n{notes} |\n"
+}
+
+fn ModelBar.is_beamed_to_next(self, at: Int) -> Bool {
+  if at < 0 or at + 1 >= @notes.size { return false }
+  if @notes[at..at + 2].any(note => note.is_rest or note.written >= whole / 4) { return false }
+
+  offset = if @start == :pickup and @room() > 0 { @room() } else { 0 }
+  from = offset + @ticks_of_first(at)
+  to = offset + @ticks_of_first(at + 2)
+  for count in 1..=@beats.size {
+    if from < @beats[..count].sum() < to { return false }
+  }
+
+  to <= @beats.sum()
+}
+
+fn ModelBar.heading(self) -> Text {
+  if @room() == 0 { return "bar {@number}" }
+  if @room() < 0 { return "bar {@number} (overfull)" }
+  "bar {@number} ({if @start == :unmarked { "short" } else { @start.name }})"
+}
+
+// This leaves out the tuplet marks.
+fn ModelBar.beamed(self) -> Text {
+  var words = List<Text>()
+  for at, note in @notes {
+    var word = if note.is_tied { "{note.text}~" } else { note.text }
+    if @is_beamed_to_next(at) and not @is_beamed_to_next(at - 1) { word = "[{word}" }
+    if @is_beamed_to_next(at - 1) and not @is_beamed_to_next(at) { word = "{word}]" }
+    words.push(word)
+  }
+
+  "{@heading()}: {words.join(" ")}"
+}
+
+fn ModelBar.problem(self, meter_line: Int) -> Text? {
+  for at, note in @notes {
+    excess = @ticks_of_first(at + 1) - @beats.sum()
+    if excess <= 0 { continue }
+
+    kind = if note.is_rest { "rest" } else { "note" }
+    more = if at + 1 < @notes.size { ", with {@notes.size - at - 1} more to come" } else { "" }
+    return "{meter_line + at + 1}: bar {@number} is overfull: "
+      + "this {kind} exceeds {@name()} by {shown(excess)}{more}"
+  }
+
+  if @room() == 0 or @start != :unmarked { return none }
+  "{meter_line + @notes.size}: bar {@number} is {shown(@room())} short of {@name()}"
+}
+
+fn tie_lines(bars: [ModelBar], number: Int) -> List<Text> {
+  all = bars.flat_map(bar => bar.notes.map(note => (bar.number, note)))
+  var lines = List<Text>()
+  for first, (begins_in, note) in all {
+    if begins_in != number or not note.is_tied or (first > 0 and all[first - 1].1.is_tied) {
+      continue
+    }
+
+    var last = first
+    while all[last].1.is_tied { last += 1 }
+    chain = all[first..=last].map(pair => pair.1)
+    ending = if all[last].0 == number { "" } else { ", ending in bar {all[last].0}" }
+    names = chain.map(link => link.text).join("~")
+    lines.push("  tie: {names} is one sound of {shown(chain.sum(link => link.ticks))}{ending}")
+  }
+
+  lines
+}
+
+// Removes the tuplet marks from a bar's line, and leaves its heading alone.
+fn without_tuplets(line: Str) -> Text {
+  (heading, some(notes)) = line.cut(':') else return line
+  var bare = notes.replace(")", "")
+  for ratio in Ratio.all { bare = bare.replace("{ratio.notes}:{ratio.time}(", "") }
+  "{heading}:{bare}"
+}
+
+test "the report matches the model's" (first: DrawnBar, others: List<DrawnBar>) {
+  bars = model_bars([first] + others)
+  checked = report.check(Source(bars.map(bar => bar.source()).join("")))
+
+  var lines = List<Text>(), problems = List<Text>(), meter_line = 1
+  for bar in bars {
+    lines.push(bar.beamed())
+    lines.append(tie_lines(bars, bar.number))
+    if bar.problem(meter_line) is some(problem) { problems.push(problem) }
+    meter_line += bar.notes.size + 1
+  }
+
+  expect checked.listing.lines().map(line => without_tuplets(line)) == lines
+  expect checked.problems.map(problem => "{problem.at.line}: {problem.message}") == problems
+
+  // Without its beams, each bar is listed as it was written.
+  unbeamed = checked.listing.replace("[", "").replace("]", "")
+  expect unbeamed.lines().filter(line => line.starts_with("bar")).map(line => Text(line))
+    == bars.map(bar => "{bar.heading()}: {bar.notes.map(note => note.spelling()).join(" ")}")
+}
