@@ -20,3 +20,21 @@
 5. A dot adds half the value, and each further dot adds half the previous addition.
 6. A tuplet scales everything in it, including other tuplets, and nothing outside it.
 7. A tie joins two notes into one sound that lasts as long as both, and never joins a rest.
+
+## Other rules
+- A mistake of syntax, including a bad tie or beats that don't add up, stops the check. Only the
+  first is reported, and no bars are listed. Wrongly filled bars are all reported.
+- A piece with no bars is a mistake.
+- The excess is that of the blamed note or rest alone. The message counts those that follow it.
+- A short bar is reported at its last note.
+- A faulty bar is still beamed, from its first beat. Notes past the bar line aren't beamed.
+- A `pickup` or `partial` bar may come anywhere and may be full, but not overfull or empty. They
+  needn't add up to a bar between them. `time` comes before the mark.
+- A pickup that opens the piece is bar 0. Every other bar takes the next number, marked or not.
+- Bar lines with nothing between them count as one, so a silent bar needs a rest.
+- A length is any fraction above zero, even one such as 1/5 that has no note shape. Rests, beats and
+  the bar's length may be dotted too.
+- A rest can't be tied, and a piece can't end with a tie. A tie may be written on either side of a
+  tuplet's `)`, and comes before the bar line that it crosses.
+- A tied sound is listed under the bar that it begins in.
+- Line breaks only end comments. They may be LF, CR LF or CR, and a comment needn't be UTF-8.
