@@ -17,7 +17,14 @@ pub data Note {
   closes: Size,       // How many end with it.
 }
 
-pub fn Note.duration(self) -> Fraction { @written.times(@scale) }
+pub fn Note.duration(self) -> Fraction {
+  claim result.equals(
+    @written.numerator.value() * @scale.numerator.value(),
+    @written.denominator.value() * @scale.denominator.value(),
+  )
+
+  @written.times(@scale)
+}
 
 // This goes by how the note is written, and not by how long it sounds.
 pub fn Note.can_be_beamed(self) -> Bool {
