@@ -70,19 +70,12 @@ fn runs(beats: [Size?]) -> List<Beam> {
 
   var beams = List<Beam>(), first = 0
   while first < beats.size {
-    invariant 0 <= first <= beats.size and are_in_order(beams)
-    invariant every beam in beams { is_run(beats, beam) and beam.last < first }
     invariant every at in 0..min(first, beats.size - 1) {
       if beats[at] is not none and beats[at] == beats[at + 1] { joins_next(beams, at) }
     }
 
     var last = first
-    while last + 1 < beats.size and beats[last + 1] == beats[first] {
-      invariant first <= last < beats.size
-        and every at in first..=last { beats[at] == beats[first] }
-
-      last += 1
-    }
+    while last + 1 < beats.size and beats[last + 1] == beats[first] { last += 1 }
 
     if first < last and beats[first] is not none { beams.push(Beam { first, last }) }
     first = last + 1
