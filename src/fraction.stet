@@ -3,6 +3,7 @@
 // To add or compare lengths, count them in *ticks*: divide the whole note into so many equal parts
 // that each of the lengths is a whole number of them.
 import big { Nat }
+import ./rational { Rational }
 
 // A fraction is only put in lowest terms when it's shown, so `==` doesn't compare values.
 pub data Fraction { numerator: Nat, denominator: Nat } where not denominator.is_zero()
@@ -13,6 +14,12 @@ pub fn Fraction.new(numerator: u64, denominator: u64) -> Fraction {
 
   Fraction { numerator: Nat.from_u64(numerator), denominator: Nat.from_u64(denominator) }
 }
+
+pub spec fn Fraction.value(self) -> Rational {
+  rational.of(@numerator.value(), @denominator.value())
+}
+
+pub spec fn values(lengths: [Fraction]) -> [Rational] { lengths.map(length => length.value()) }
 
 // Says whether this fraction has the same value as `numerator / denominator`.
 pub spec fn Fraction.equals(self, numerator: Int, denominator: Int) -> Bool {
@@ -86,9 +93,20 @@ pub fn Fraction.in_ticks(self, ticks_per_whole: Nat) -> Nat {
 }
 
 pub fn sum(lengths: [Fraction]) -> Fraction {
+  claim rational.sum(values(lengths)).equals(result.value())
+
   ticks_per_whole = common_ticks(lengths)
+  spec whole = ticks_per_whole.value()
+  spec terms = values(lengths)
   var ticks = Nat.zero()
-  for length in lengths { ticks = ticks.add(length.in_ticks(ticks_per_whole)) }
+  for at, length in lengths {
+    invariant rational.sum(terms[..at]).equals(rational.of(ticks.value(), whole))
+
+    more = length.in_ticks(ticks_per_whole)
+    proof rational.ticks_add(terms, at, ticks.value(), more.value(), whole)
+    ticks = ticks.add(more)
+  }
+
   Fraction { numerator: ticks, denominator: ticks_per_whole }
 }
 

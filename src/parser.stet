@@ -63,12 +63,10 @@ fn Parser.meter(edit self) -> Meter {
   var beats = List<Fraction>()
   while beats.is_empty() or @eat("+") { beats.push(@length("the length of a beat, such as 1/4").1) }
 
-  total = fraction.sum(beats)
-  if total.is_less_than(length) or length.is_less_than(total) {
+  Meter.of(token.text, length, beats) else {
+    total = fraction.sum(beats)
     fail Problem { at: token, message: "the beats add up to {total}, but the bar is {token.text}" }
   }
-
-  Meter { name: token.text, length, beats }
 }
 
 // Reads up to the next bar line, or to the end of the piece.

@@ -40,6 +40,13 @@ test "the beats have to add up to the bar" {
   expect mistake("time 6/8 = 3/8 + 4/8") == "1:6: the beats add up to 7/8, but the bar is 6/8"
 }
 
+test "no difference between the beats and the bar is too small, even in a change of time" {
+  huge = "1{"0".repeat(40)}"
+  expect mistake(two_four + "1/2 | time 1/1 = 1/1 + 1/{huge} 1/1")
+    == "2:12: the beats add up to 1{"0".repeat(39)}1/{huge}, but the bar is 1/1"
+  expect mistake("time 1/1 = {"9".repeat(40)}/{huge} + 1/{huge} 1/1") == "no mistake"
+}
+
 test "a piece needs a meter and a bar" {
   signature = "a time signature, such as \"time 2/4 = 1/4 + 1/4\""
   expect mistake("") == "1:1: expected {signature}, but the piece ends here"

@@ -1,9 +1,36 @@
 // A piece as it's written: bars of notes and rests, each bar with its meter.
 import ./fraction { Fraction }
+import ./rational
 import ./source { Token }
 
 // `name` is the bar's length as it was declared, such as 6/8.
-pub data Meter { name: Text, length: Fraction, beats: List<Fraction> }
+pub type Meter {
+  pub readonly name: Text,
+  pub readonly length: Fraction,
+  pub readonly beats: List<Fraction>,
+}
+  claim add_up_to(@beats, @length)
+
+pub spec fn add_up_to(beats: [Fraction], length: Fraction) -> Bool {
+  rational.sum(fraction.values(beats)).equals(length.value())
+}
+
+// Returns none if the beats don't add up to the bar's length.
+pub fn Meter.of(take name: Text, take length: Fraction, take beats: List<Fraction>) -> Meter? {
+  claim (result is not none) == add_up_to(beats, length)
+  claim if result is some(meter) {
+    meter.name == name and meter.length == length and meter.beats == beats
+  }
+
+  total = fraction.sum(beats)
+  proof rational.equals_compare_alike(
+    rational.sum(fraction.values(beats)),
+    total.value(),
+    length.value(),
+  )
+  if total.is_less_than(length) or length.is_less_than(total) { return none }
+  Meter { name, length, beats }
+}
 
 // A note or a rest.
 pub data Note {

@@ -2,6 +2,7 @@
 import big { Nat }
 import ./fraction { Fraction }
 import ./piece { Bar }
+import ./rational { Rational }
 
 pub data Timeline {
   ticks_per_whole: Nat,
@@ -33,6 +34,9 @@ pub fn Timeline.new(bar: Bar) -> Timeline {
   claim every at, beat in bar.meter.beats { beat.equals(result.beats[at].value(), whole) }
   claim every at, note in bar.notes { note.duration().equals(result.notes[at].value(), whole) }
 
+  // The last beat ends at the bar line.
+  claim total(result.beats) == result.bar.value()
+
   // A pickup that's short ends at the bar line. Any other bar starts on its first beat.
   claim if bar.mark == :pickup and total(result.notes) < result.bar.value() {
     result.time_after(result.notes.size) == result.bar.value()
@@ -49,6 +53,15 @@ pub fn Timeline.new(bar: Bar) -> Timeline {
     start: Nat.zero(),
     notes: notes.map(length => length.in_ticks(ticks_per_whole)),
   }
+
+  spec beats = fraction.values(bar.meter.beats)
+  spec size = timeline.ticks_per_whole.value()
+  proof ticks_add_up(beats, timeline.beats, size)
+  proof rational.equals_compare_alike(
+    rational.sum(beats),
+    bar.meter.length.value(),
+    rational.of(total(timeline.beats), size),
+  )
 
   if bar.mark == :pickup and timeline.fill() is :short(missing) { timeline.start = missing }
   timeline
@@ -143,4 +156,17 @@ fn distance(from: Nat, to: Nat) -> Nat {
   claim result.value() == to.value() - from.value()
 
   to.checked_sub(from) else never
+}
+
+// If each length is counted exactly, then so is their sum.
+proof fn ticks_add_up(lengths: [Rational], ticks: [Nat], whole: Int) {
+  require ticks.size == lengths.size
+  require every at, length in lengths { length.equals(rational.of(ticks[at].value(), whole)) }
+  claim rational.sum(lengths).equals(rational.of(total(ticks), whole))
+
+  if lengths.size > 0 {
+    last = lengths.size - 1
+    ticks_add_up(lengths[..last], ticks[..last], whole)
+    rational.ticks_add(lengths, last, total(ticks[..last]), ticks[last].value(), whole)
+  }
 }
