@@ -2,7 +2,9 @@
 import big { Nat }
 import system
 import ./fraction { Fraction }
+import ./notation { is_written_in, tuplets_around }
 import ./piece { Bar, Mark, Meter, Note }
+import ./rational
 import ./source { Problem, Token }
 
 type Parser {
@@ -15,7 +17,21 @@ type Parser {
 // Its `scale` includes those of the tuplets around it.
 type Tuplet { token: Token, scale: Fraction }
 
+// Says whether `tuplets` has just those that the tokens so far have left open.
+spec fn Parser.tracks_tuplets(self) -> Bool {
+  around = tuplets_around(@tokens, @position)
+  @position <= @tokens.size
+    and @tuplets.size == around.size
+    and every at, tuplet in @tuplets { tuplet.scale.value() == rational.product(around[..=at]) }
+}
+
 pub fn parse(tokens: [Token]) -> List<Bar> {
+  claim if succeeds {
+    every bar in result {
+      every note in bar.notes { is_written_in(note, tokens) }
+    }
+  }
+
   var parser = Parser { tokens }, bars = List<Bar>()
   if not parser.eat("time") {
     fail parser.expected("a time signature, such as \"time 2/4 = 1/4 + 1/4\"")
@@ -23,6 +39,11 @@ pub fn parse(tokens: [Token]) -> List<Bar> {
 
   var meter = Frozen.of(parser.meter())
   while parser.peek() is not none {
+    invariant parser.tokens == tokens and parser.tracks_tuplets()
+    invariant every bar in bars {
+      every note in bar.notes { is_written_in(note, tokens) }
+    }
+
     // Bar lines with nothing between them count as one.
     if parser.eat("|") { continue }
 
@@ -55,13 +76,20 @@ fn Parser.mark(edit self) -> Mark? {
 
 // Reads what follows the word "time", as in "7/8 = 2/8 + 2/8 + 3/8".
 fn Parser.meter(edit self) -> Meter {
+  proved require @tracks_tuplets()
+  claim if succeeds { @tracks_tuplets() }
+
   (token, length) = @length("the length of a bar, such as 3/4")
   if not @eat("=") {
     fail @expected("\"=\" and the bar's beats, such as \"= 1/4 + 1/4\"")
   }
 
   var beats = List<Fraction>()
-  while beats.is_empty() or @eat("+") { beats.push(@length("the length of a beat, such as 1/4").1) }
+  while beats.is_empty() or @eat("+") {
+    invariant @tracks_tuplets()
+
+    beats.push(@length("the length of a beat, such as 1/4").1)
+  }
 
   Meter.of(token.text, length, beats) else {
     total = fraction.sum(beats)
@@ -71,8 +99,22 @@ fn Parser.meter(edit self) -> Meter {
 
 // Reads up to the next bar line, or to the end of the piece.
 fn Parser.notes(edit self) -> List<Note> {
+  proved require @tracks_tuplets()
+  claim if succeeds { @tracks_tuplets() }
+  claim if succeeds {
+    every note in result { is_written_in(note, @tokens) }
+  }
+
+  // No tuplet reaches into the next bar.
+  claim if succeeds { tuplets_around(@tokens, @position).size == 0 }
+
   var notes = List<Note>()
-  while notes.is_empty() or not @is_at_end_of_bar() { notes.push(@note()) }
+  while notes.is_empty() or not @is_at_end_of_bar() {
+    invariant @tracks_tuplets() and every note in notes { is_written_in(note, @tokens) }
+
+    notes.push(@note())
+  }
+
   if @tuplets.last() is some(tuplet) {
     fail Problem { at: tuplet.token, message: "this tuplet isn't closed by the end of its bar" }
   }
@@ -82,7 +124,12 @@ fn Parser.notes(edit self) -> List<Note> {
 
 // Reads a note or a rest, with its tie and the tuplets that begin and end there.
 fn Parser.note(edit self) -> Note {
+  proved require @tracks_tuplets()
+  claim if succeeds { @tracks_tuplets() }
+  claim if succeeds { is_written_in(result, @tokens) }
+
   opens = @open_tuplets()
+  spec at = @position
   wanted = "a note such as 1/8, or a rest such as r1/8"
   token = @peek() else fail @expected(wanted)
   if token.text is "time" | "pickup" | "partial" {
@@ -105,13 +152,20 @@ fn Parser.note(edit self) -> Note {
     fail Problem { at: token, message: "a rest can't be tied" }
   }
 
-  Note { token, is_rest, is_tied, written, scale, depth, opens, closes }
+  note = Note { token, is_rest, is_tied, written, scale, depth, opens, closes }
+  prove notation.is_written_at(note, @tokens, at)
+  note
 }
 
 // Reads each "3:2(" that comes next, and returns their ratios.
 fn Parser.open_tuplets(edit self) -> List<Text> {
+  proved require @tracks_tuplets()
+  claim if succeeds { @tracks_tuplets() }
+
   var ratios = List<Text>()
   while @peek() is some(token) and token.text.has(':') {
+    invariant @tracks_tuplets()
+
     scale = parse_ratio(token.text) else fail @expected("a tuplet's ratio, such as 3:2")
     @position += 1
     if not @eat("(") { fail @expected("\"(\" and the tuplet's notes") }
@@ -124,8 +178,13 @@ fn Parser.open_tuplets(edit self) -> List<Text> {
 
 // Reads each ")" that comes next, and returns how many there were.
 fn Parser.close_tuplets(edit self) -> Size {
+  proved require @tracks_tuplets()
+  claim if succeeds { @tracks_tuplets() }
+
   var count: Size = 0
   while @peek() is some(token) and @eat(")") {
+    invariant @tracks_tuplets()
+
     _ = @tuplets.pop() else fail Problem { at: token, message: "there's no tuplet to close" }
     count += 1
   }
@@ -136,6 +195,9 @@ fn Parser.close_tuplets(edit self) -> Size {
 fn Parser.scale(self) -> Fraction { @tuplets.last()?.scale else Fraction(1, 1) }
 
 fn Parser.length(edit self, wanted: Str) -> (Token, Fraction) {
+  proved require @tracks_tuplets()
+  claim if succeeds { @tracks_tuplets() }
+
   token = @peek() else fail @expected(wanted)
   length = parse_length(token.text) else fail @expected(wanted)
   @position += 1
@@ -144,6 +206,8 @@ fn Parser.length(edit self, wanted: Str) -> (Token, Fraction) {
 
 // Reads a fraction and its dots, as in "1/4..".
 fn parse_length(text: Str) -> Fraction? {
+  claim if result is not none { text.has('/') }
+
   dots_start = text.find_or_end('.')
   dots = text[dots_start..]
   if dots.bytes.any(byte => byte != '.') { return none }
@@ -159,6 +223,8 @@ fn parse_length(text: Str) -> Fraction? {
 
 // Three notes in the time of two, or "3:2", makes each 2/3 as long.
 fn parse_ratio(text: Str) -> Fraction? {
+  claim if result is some(scale) { scale.value() == notation.scale_of(text) }
+
   (notes, time) = text.cut(':')
   Fraction { numerator: try parse_positive(try time), denominator: try parse_positive(notes) }
 }

@@ -97,6 +97,10 @@ test "the scales of nested tuplets multiply" {
   expect lengths("3:2(3:2(1/4)) 1/4") == "1/9 1/4"
 }
 
+test "tuplets that follow each other don't pass on their scales" {
+  expect lengths("3:2(5:4(1/4) 7:4(1/4) 1/4)2:3(1/4) | 1/4") == "2/15 2/21 1/6 3/8 | 1/4"
+}
+
 test "a tuplet has a ratio, and notes in parentheses within one bar" {
   expect mistake(two_four + "3:0(1/8)")
     == "2:1: expected a tuplet's ratio, such as 3:2, but found \"3:0\""

@@ -28,6 +28,15 @@ pub spec fn sum(terms: [Rational]) -> Rational {
   sum(terms[..terms.size - 1]).plus(last)
 }
 
+pub spec fn Rational.times(self, other: Rational) -> Rational {
+  of(@numerator * other.numerator, @denominator * other.denominator)
+}
+
+pub spec fn product(factors: [Rational]) -> Rational {
+  last = factors.last() else return of(1, 1)
+  product(factors[..factors.size - 1]).times(last)
+}
+
 // Adding two counts of the same ticks adds the lengths that they stand for.
 pub proof fn ticks_add(terms: [Rational], at: Int, so_far: Int, more: Int, whole: Int) {
   require 0 <= at < terms.size

@@ -1,0 +1,59 @@
+// What the tokens of a piece mean, for the parser's claims. Each rule looks only at the tokens, and
+// not at anything that the parser keeps.
+import ./piece { Note }
+import ./rational { Rational }
+import ./source { Token }
+
+// Says whether this is the note or rest that's written at that position.
+pub spec fn is_written_at(note: Note, tokens: [Token], at: Int) -> Bool {
+  0 <= at < tokens.size
+    and note.token == tokens[at]
+    and note.depth == tuplets_around(tokens, at).size
+    and note.scale.value() == rational.product(tuplets_around(tokens, at))
+}
+
+pub spec fn is_written_in(note: Note, tokens: [Token]) -> Bool {
+  any at in 0..tokens.size { is_written_at(note, tokens, at) }
+}
+
+// The scale of each tuplet that's been opened before this position and not closed, from the
+// outermost. A tuplet's ratio comes just before its "(".
+pub spec fn tuplets_around(tokens: [Token], at: Int) -> [Rational] {
+  if at < 2 or at > tokens.size { return [] }
+
+  around = tuplets_around(tokens, at - 1)
+  if tokens[at - 1].text == "(" { return around + [scale_of(tokens[at - 2].text)] }
+  if tokens[at - 1].text == ")" and around.size > 0 { return around[..around.size - 1] }
+  around
+}
+
+// "3:2" puts three notes in the time of two, so it scales them by 2/3.
+pub spec fn scale_of(ratio: [u8]) -> Rational {
+  (notes, time) = ratio.cut(':')
+  rational.of(value_of_digits(time else "", 10), value_of_digits(notes, 10))
+}
+
+// How many more tuplets these tokens open than they close.
+spec fn nesting(tokens: [Token]) -> Int {
+  tokens.count(token => token.text == "(") - tokens.count(token => token.text == ")")
+}
+
+// Take a tuplet's "(", and any position up to the ")" that matches it.
+pub proof fn a_tuplet_scales_just_its_contents(tokens: [Token], open: Int, at: Int) {
+  require 0 < open < at <= tokens.size, tokens[open].text == "("
+  require every inside in open + 1..at { nesting(tokens[open..inside]) > 0 }
+
+  spec outer = tuplets_around(tokens, open)
+  spec depth = nesting(tokens[open..at])
+  claim tuplets_around(tokens, at).size == outer.size + depth
+
+  // All that's inside has its scale, however deeply it's nested, and those of the outer tuplets.
+  claim if depth > 0 {
+    (outer + [scale_of(tokens[open - 1].text)]).is_prefix_of(tuplets_around(tokens, at))
+  }
+
+  // What comes after it is scaled as if it had never been there.
+  claim if depth == 0 { tuplets_around(tokens, at) == outer }
+
+  if at > open + 1 { a_tuplet_scales_just_its_contents(tokens, open, at - 1) }
+}
