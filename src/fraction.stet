@@ -49,10 +49,14 @@ spec fn with_dots(ticks: Int, dots: Int) -> Int {
   if dots <= 0 { ticks } else { ticks + with_dots(ticks / 2, dots - 1) }
 }
 
-pub fn Fraction.dotted(self, dots: Size) -> Fraction {
+pub spec fn dotted_value(plain: Rational, dots: Int) -> Rational {
   // Ticks of this size can be halved for each dot, with nothing left over.
-  spec fine = big.power(2, dots)
-  claim result.equals(with_dots(@numerator.value() * fine, dots), @denominator.value() * fine)
+  fine = big.power(2, dots)
+  rational.of(with_dots(plain.numerator * fine, dots), plain.denominator * fine)
+}
+
+pub fn Fraction.dotted(self, dots: Size) -> Fraction {
+  claim result.value() == dotted_value(@value(), dots)
 
   proof dots_add_up(@numerator.value(), dots)
 

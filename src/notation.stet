@@ -1,19 +1,36 @@
 // What the tokens of a piece mean, for the parser's claims. Each rule looks only at the tokens, and
 // not at anything that the parser keeps.
-import ./piece { Note }
+import ./fraction
+import ./piece { Bar, Note }
 import ./rational { Rational }
 import ./source { Token }
+
+// The bar is as long as its name says, and each of its notes is as long as it's written.
+pub spec fn is_read_from(bar: Bar, tokens: [Token]) -> Bool {
+  bar.meter.length.value() == length_of(bar.meter.name)
+    and every note in bar.notes { is_written_in(note, tokens) }
+}
 
 // Says whether this is the note or rest that's written at that position.
 pub spec fn is_written_at(note: Note, tokens: [Token], at: Int) -> Bool {
   0 <= at < tokens.size
     and note.token == tokens[at]
+    and note.is_rest == tokens[at].text.starts_with("r")
+    and note.written.value() == length_of(tokens[at].text[if note.is_rest { 1 } else { 0 }..])
     and note.depth == tuplets_around(tokens, at).size
     and note.scale.value() == rational.product(tuplets_around(tokens, at))
 }
 
 pub spec fn is_written_in(note: Note, tokens: [Token]) -> Bool {
   any at in 0..tokens.size { is_written_at(note, tokens, at) }
+}
+
+// The value of a fraction and the dots that follow it, as in "1/4..".
+pub spec fn length_of(text: [u8]) -> Rational {
+  dots = text.count(byte => byte == '.')
+  (numerator, denominator) = text[..text.size - dots].cut('/')
+  plain = rational.of(value_of_digits(numerator, 10), value_of_digits(denominator else "", 10))
+  fraction.dotted_value(plain, dots)
 }
 
 // The scale of each tuplet that's been opened before this position and not closed, from the

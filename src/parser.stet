@@ -2,7 +2,7 @@
 import big { Nat }
 import system
 import ./fraction { Fraction }
-import ./notation { is_written_in, tuplets_around }
+import ./notation { is_read_from, is_written_in, tuplets_around }
 import ./piece { Bar, Mark, Meter, Note }
 import ./rational
 import ./source { Problem, Token }
@@ -27,9 +27,7 @@ spec fn Parser.tracks_tuplets(self) -> Bool {
 
 pub fn parse(tokens: [Token]) -> List<Bar> {
   claim if succeeds {
-    every bar in result {
-      every note in bar.notes { is_written_in(note, tokens) }
-    }
+    every bar in result { is_read_from(bar, tokens) }
   }
 
   var parser = Parser { tokens }, bars = List<Bar>()
@@ -40,9 +38,8 @@ pub fn parse(tokens: [Token]) -> List<Bar> {
   var meter = Frozen.of(parser.meter())
   while parser.peek() is not none {
     invariant parser.tokens == tokens and parser.tracks_tuplets()
-    invariant every bar in bars {
-      every note in bar.notes { is_written_in(note, tokens) }
-    }
+    invariant meter.length.value() == notation.length_of(meter.name)
+    invariant every bar in bars { is_read_from(bar, tokens) }
 
     // Bar lines with nothing between them count as one.
     if parser.eat("|") { continue }
@@ -78,6 +75,7 @@ fn Parser.mark(edit self) -> Mark? {
 fn Parser.meter(edit self) -> Meter {
   proved require @tracks_tuplets()
   claim if succeeds { @tracks_tuplets() }
+  claim if succeeds { result.length.value() == notation.length_of(result.name) }
 
   (token, length) = @length("the length of a bar, such as 3/4")
   if not @eat("=") {
@@ -197,6 +195,7 @@ fn Parser.scale(self) -> Fraction { @tuplets.last()?.scale else Fraction(1, 1) }
 fn Parser.length(edit self, wanted: Str) -> (Token, Fraction) {
   proved require @tracks_tuplets()
   claim if succeeds { @tracks_tuplets() }
+  claim if succeeds { result.1.value() == notation.length_of(result.0.text) }
 
   token = @peek() else fail @expected(wanted)
   length = parse_length(token.text) else fail @expected(wanted)
@@ -207,6 +206,7 @@ fn Parser.length(edit self, wanted: Str) -> (Token, Fraction) {
 // Reads a fraction and its dots, as in "1/4..".
 fn parse_length(text: Str) -> Fraction? {
   claim if result is not none { text.has('/') }
+  claim if result is some(length) { length.value() == notation.length_of(text) }
 
   dots_start = text.find_or_end('.')
   dots = text[dots_start..]
