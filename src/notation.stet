@@ -17,12 +17,21 @@ pub spec fn is_written_at(note: Note, tokens: [Token], at: Int) -> Bool {
     and note.token == tokens[at]
     and note.is_rest == tokens[at].text.starts_with("r")
     and note.written.value() == length_of(tokens[at].text[if note.is_rest { 1 } else { 0 }..])
+    and note.is_tied == is_tie_next(tokens, at + 1)
     and note.depth == tuplets_around(tokens, at).size
     and note.scale.value() == rational.product(tuplets_around(tokens, at))
 }
 
 pub spec fn is_written_in(note: Note, tokens: [Token]) -> Bool {
   any at in 0..tokens.size { is_written_at(note, tokens, at) }
+}
+
+// Says whether a tie comes at this position, or right after the tuplets that end there.
+pub spec fn is_tie_next(tokens: [Token], at: Int) -> Bool {
+  decreases tokens.size - at
+
+  if at < 0 or at >= tokens.size { return false }
+  if tokens[at].text == ")" { is_tie_next(tokens, at + 1) } else { tokens[at].text == "~" }
 }
 
 // The value of a fraction and the dots that follow it, as in "1/4..".

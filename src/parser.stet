@@ -3,7 +3,7 @@ import big { Nat }
 import system
 import ./fraction { Fraction }
 import ./notation { is_read_from, is_written_in, tuplets_around }
-import ./piece { Bar, Mark, Meter, Note }
+import ./piece { Bar, Mark, Meter, Note, ends_with_tie, no_rest_is_tied, notes_of }
 import ./rational
 import ./source { Problem, Token }
 
@@ -30,6 +30,11 @@ pub fn parse(tokens: [Token]) -> List<Bar> {
     every bar in result { is_read_from(bar, tokens) }
   }
 
+  // Every tie has a note on each side, even across a bar line.
+  claim if succeeds {
+    no_rest_is_tied(notes_of(result)) and not ends_with_tie(notes_of(result))
+  }
+
   var parser = Parser { tokens }, bars = List<Bar>()
   if not parser.eat("time") {
     fail parser.expected("a time signature, such as \"time 2/4 = 1/4 + 1/4\"")
@@ -40,6 +45,8 @@ pub fn parse(tokens: [Token]) -> List<Bar> {
     invariant parser.tokens == tokens and parser.tracks_tuplets()
     invariant meter.length.value() == notation.length_of(meter.name)
     invariant every bar in bars { is_read_from(bar, tokens) }
+    invariant no_rest_is_tied(notes_of(bars))
+    invariant (parser.tie is not none) == ends_with_tie(notes_of(bars))
 
     // Bar lines with nothing between them count as one.
     if parser.eat("|") { continue }
@@ -103,12 +110,24 @@ fn Parser.notes(edit self) -> List<Note> {
     every note in result { is_written_in(note, @tokens) }
   }
 
+  claim if succeeds { result.size > 0 and no_rest_is_tied(result) }
+  claim if succeeds and old @tie is not none { not result[0].is_rest }
+  claim if succeeds { (@tie is not none) == ends_with_tie(result) }
+
   // No tuplet reaches into the next bar.
   claim if succeeds { tuplets_around(@tokens, @position).size == 0 }
 
   var notes = List<Note>()
   while notes.is_empty() or not @is_at_end_of_bar() {
     invariant @tracks_tuplets() and every note in notes { is_written_in(note, @tokens) }
+    invariant no_rest_is_tied(notes)
+    invariant if notes.is_empty() {
+      @tie == old @tie
+    } else {
+      (@tie is not none) == ends_with_tie(notes)
+    }
+
+    invariant if notes.size > 0 and old @tie is not none { not notes[0].is_rest }
 
     notes.push(@note())
   }
@@ -125,6 +144,8 @@ fn Parser.note(edit self) -> Note {
   proved require @tracks_tuplets()
   claim if succeeds { @tracks_tuplets() }
   claim if succeeds { is_written_in(result, @tokens) }
+  claim if succeeds { (@tie is not none) == result.is_tied }
+  claim if succeeds and result.is_rest { old @tie is none and not result.is_tied }
 
   opens = @open_tuplets()
   spec at = @position
@@ -178,10 +199,13 @@ fn Parser.open_tuplets(edit self) -> List<Text> {
 fn Parser.close_tuplets(edit self) -> Size {
   proved require @tracks_tuplets()
   claim if succeeds { @tracks_tuplets() }
+  claim if succeeds { @is_at("~") == notation.is_tie_next(@tokens, old @position) }
 
   var count: Size = 0
   while @peek() is some(token) and @eat(")") {
     invariant @tracks_tuplets()
+    invariant notation.is_tie_next(@tokens, @position)
+      == notation.is_tie_next(@tokens, old @position)
 
     _ = @tuplets.pop() else fail Problem { at: token, message: "there's no tuplet to close" }
     count += 1

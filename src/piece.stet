@@ -65,3 +65,16 @@ pub type Mark = pickup | partial
 
 pub data Bar { number: Int, meter: Frozen<Meter>, mark: Mark?, notes: List<Note> }
   where notes.size > 0
+
+// All of a piece's notes and rests, in order.
+pub spec fn notes_of(bars: [Bar]) -> [Note] { bars.flat_map(bar => bar.notes) }
+
+pub spec fn ends_with_tie(notes: [Note]) -> Bool {
+  notes.size > 0 and notes[notes.size - 1].is_tied
+}
+
+pub spec fn no_rest_is_tied(notes: [Note]) -> Bool {
+  every at, note in notes {
+    if note.is_rest { not note.is_tied and not ends_with_tie(notes[..at]) }
+  }
+}
