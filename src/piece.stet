@@ -1,6 +1,6 @@
 // A piece as it's written: bars of notes and rests, each bar with its meter.
 import ./fraction { Fraction }
-import ./rational
+import ./rational { Rational }
 import ./source { Token }
 
 // `name` is the bar's length as it was declared, such as 6/8.
@@ -44,11 +44,12 @@ pub data Note {
   closes: Size,       // How many end with it.
 }
 
+pub spec fn duration_of(note: Note) -> Rational { note.written.value().times(note.scale.value()) }
+
+pub spec fn durations_of(notes: [Note]) -> [Rational] { notes.map(note => duration_of(note)) }
+
 pub fn Note.duration(self) -> Fraction {
-  claim result.equals(
-    @written.numerator.value() * @scale.numerator.value(),
-    @written.denominator.value() * @scale.denominator.value(),
-  )
+  claim result.value() == duration_of(self)
 
   @written.times(@scale)
 }
