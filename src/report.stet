@@ -3,9 +3,10 @@ import ./beams
 import ./listing
 import ./parser
 import ./piece { Bar }
+import ./rules
 import ./source { Problem, Source }
 import ./ties { Sound }
-import ./timeline { Fill, Timeline, total }
+import ./timeline { Fill, Timeline }
 
 // `listing` has a line for each bar and each tied sound. It's empty if the piece can't be parsed.
 pub data Report { listing: Text = "", problems: List<Problem> = [] }
@@ -16,13 +17,12 @@ pub fn check(source: Source) -> Report {
 }
 
 fn check_bars(bars: [Bar]) -> Report {
-  // Each bar's problem is reported, in order, and nothing else is.
-  claim result.problems == bars.filter_map(bar => problem_in(bar))
+  claim are_reported(result.problems, bars)
 
   var report = Report {}
   sounds = ties.sounds_by_bar(bars)
   for index, bar in bars {
-    invariant report.problems == bars[..index].filter_map(done => problem_in(done))
+    invariant are_reported(report.problems, bars[..index])
 
     timeline = Timeline(bar)
     notes = listing.with_beams(bar.notes, beams.find(bar.notes, timeline))
@@ -34,8 +34,18 @@ fn check_bars(bars: [Bar]) -> Report {
   report
 }
 
-// For the claims above. The loop itself shares each timeline with the beams.
-fn problem_in(bar: Bar) -> Problem? { fill_problem(bar, Timeline(bar)) }
+// Each bar that doesn't pass has one problem, in order, and there's no other.
+spec fn are_reported(problems: [Problem], bars: [Bar]) -> Bool {
+  faulty = bars.filter(bar => not rules.passes(bar))
+  problems.size == faulty.size and every at, problem in problems { explains(problem, faulty[at]) }
+}
+
+spec fn explains(problem: Problem, bar: Bar) -> Bool {
+  if rules.is_short(bar) { return problem.at == bar.notes[bar.notes.size - 1].token }
+  any at in 0..bar.notes.size {
+    rules.first_overfills(bar, at) and problem.at == bar.notes[at].token
+  }
+}
 
 fn heading(bar: Bar, fill: Fill) -> Text {
   match fill {
@@ -52,14 +62,11 @@ fn sound_line(bar: Bar, sound: Sound) -> Text {
 
 fn fill_problem(bar: Bar, timeline: Timeline) -> Problem? {
   require bar.notes.size == timeline.notes.size
+  proved require timeline.counts(bar)
+  claim (result is none) == rules.passes(bar)
+  claim if result is some(problem) { explains(problem, bar) }
 
-  // A full bar passes, and so does a short one that's marked. No other does.
-  spec gap = timeline.bar.value() - total(timeline.notes)
-  claim (result is none) == (gap == 0 or (gap > 0 and bar.mark is not none))
-  claim if timeline.fill() is :overfull(index, _) {
-    result is some(problem) and problem.at == bar.notes[index].token
-  }
-
+  proof timeline.fills_as(bar)
   match timeline.fill() {
     :full => none
     :short(_) if bar.mark is not none => none

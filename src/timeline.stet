@@ -1,8 +1,9 @@
 // A bar with all of its lengths counted in ticks of one size, and how well its notes fill it.
 import big { Nat }
 import ./fraction { Fraction }
-import ./piece { Bar }
+import ./piece { Bar, duration_of, durations_of }
 import ./rational { Rational }
+import ./rules
 
 pub data Timeline {
   ticks_per_whole: Nat,
@@ -26,13 +27,23 @@ pub spec fn Timeline.time_after(self, count: Int) -> Int {
   @start.value() + total(@notes[..count])
 }
 
+// Says whether this is the length of so many ticks.
+pub spec fn Timeline.measures(self, length: Rational, ticks: Int) -> Bool {
+  length.denominator > 0 and length.equals(rational.of(ticks, @ticks_per_whole.value()))
+}
+
+// Says whether every length in the bar is counted exactly.
+pub spec fn Timeline.counts(self, bar: Bar) -> Bool {
+  @ticks_per_whole.value() > 0
+    and @measures(bar.meter.length.value(), @bar.value())
+    and @beats.size == bar.meter.beats.size
+    and @notes.size == bar.notes.size
+    and (every at, beat in bar.meter.beats { @measures(beat.value(), @beats[at].value()) })
+    and every at, note in bar.notes { @measures(duration_of(note), @notes[at].value()) }
+}
+
 pub fn Timeline.new(bar: Bar) -> Timeline {
-  // Every length is counted exactly.
-  spec whole = result.ticks_per_whole.value()
-  claim whole > 0 and bar.meter.length.equals(result.bar.value(), whole)
-  claim result.beats.size == bar.meter.beats.size and result.notes.size == bar.notes.size
-  claim every at, beat in bar.meter.beats { beat.equals(result.beats[at].value(), whole) }
-  claim every at, note in bar.notes { note.duration().equals(result.notes[at].value(), whole) }
+  claim result.counts(bar)
 
   // The last beat ends at the bar line.
   claim total(result.beats) == result.bar.value()
@@ -169,4 +180,29 @@ proof fn ticks_add_up(lengths: [Rational], ticks: [Nat], whole: Int) {
     ticks_add_up(lengths[..last], ticks[..last], whole)
     rational.ticks_add(lengths, last, total(ticks[..last]), ticks[last].value(), whole)
   }
+}
+
+// Counting in ticks finds what plain fractions would.
+pub proof fn Timeline.fills_as(self, bar: Bar) {
+  require @counts(bar)
+  claim (total(@notes) < @bar.value()) == rules.is_short(bar)
+  claim (total(@notes) > @bar.value()) == rules.is_overfull(bar)
+
+  spec length = rules.length_of(bar)
+  claim every count in 0..=@notes.size {
+    @measures(rules.filled_by(bar, count), total(@notes[..count]))
+      and (total(@notes[..count]) > @bar.value())
+        == length.is_less_than(rules.filled_by(bar, count))
+  } by {
+    ticks_add_up(durations_of(bar.notes[..count]), @notes[..count], @ticks_per_whole.value())
+    @ticks_compare(length, rules.filled_by(bar, count), @bar.value(), total(@notes[..count]))
+  }
+
+  ticks_add_up(durations_of(bar.notes), @notes, @ticks_per_whole.value())
+  @ticks_compare(length, rules.filled(bar), @bar.value(), total(@notes))
+}
+
+proof fn Timeline.ticks_compare(self, a: Rational, b: Rational, a_ticks: Int, b_ticks: Int) {
+  require @measures(a, a_ticks), @measures(b, b_ticks)
+  claim a.is_less_than(b) == (a_ticks < b_ticks) and b.is_less_than(a) == (b_ticks < a_ticks)
 }
