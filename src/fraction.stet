@@ -124,8 +124,23 @@ fn Fraction.in_lowest_terms(self) -> Fraction {
   }
 }
 
+// Says whether this text is a fraction in decimal digits that has exactly this value.
+pub spec fn spells(text: [u8], value: Rational) -> Bool {
+  any shown: Fraction {
+    text == decimal(shown.numerator.value()) + "/" + decimal(shown.denominator.value())
+      and shown.value().equals(value)
+  }
+}
+
+pub proof fn spells_equal_value(text: [u8], value: Rational, same: Rational) {
+  require spells(text, value), value.denominator > 0, value.equals(same)
+  claim spells(text, same)
+}
+
 pub Fraction is Shown {
   fn text(self) -> Text {
+    claim spells(result, @value())
+
     lowest = @in_lowest_terms()
     "{lowest.numerator}/{lowest.denominator}"
   }

@@ -21,6 +21,10 @@ pub spec fn Rational.plus(self, other: Rational) -> Rational {
   )
 }
 
+pub spec fn Rational.minus(self, other: Rational) -> Rational {
+  @plus(of(-other.numerator, other.denominator))
+}
+
 pub spec fn sum(terms: [Rational]) -> Rational {
   claim if every term in terms { term.denominator > 0 } { result.denominator > 0 }
 

@@ -1,5 +1,6 @@
 // Checks a whole piece, and words the result.
 import ./beams
+import ./fraction
 import ./listing
 import ./parser
 import ./piece { Bar }
@@ -41,9 +42,33 @@ spec fn are_reported(problems: [Problem], bars: [Bar]) -> Bool {
 }
 
 spec fn explains(problem: Problem, bar: Bar) -> Bool {
-  if rules.is_short(bar) { return problem.at == bar.notes[bar.notes.size - 1].token }
+  if rules.is_short(bar) { return says_what_is_missing(problem, bar) }
   any at in 0..bar.notes.size {
-    rules.first_overfills(bar, at) and problem.at == bar.notes[at].token
+    rules.first_overfills(bar, at) and says_excess(problem, bar, at)
+  }
+}
+
+spec fn says_what_is_missing(problem: Problem, bar: Bar) -> Bool {
+  problem.at == bar.notes[bar.notes.size - 1].token and any amount: Text {
+    fraction.spells(amount, rules.length_of(bar).minus(rules.filled(bar)))
+      and problem.message == "bar {bar.number} is {amount} short of {bar.meter.name}"
+  }
+}
+
+spec fn says_excess(problem: Problem, bar: Bar, at: Int) -> Bool {
+  require 0 <= at < bar.notes.size
+
+  kind = if bar.notes[at].is_rest { "rest" } else { "note" }
+  more = if at + 1 < bar.notes.size {
+    ", with {bar.notes.size - (at + 1)} more to come"
+  } else {
+    ""
+  }
+
+  problem.at == bar.notes[at].token and any amount: Text {
+    fraction.spells(amount, rules.filled_by(bar, at + 1).minus(rules.length_of(bar)))
+      and problem.message
+        == "bar {bar.number} is overfull: this {kind} exceeds {bar.meter.name} by {amount}{more}"
   }
 }
 
@@ -70,16 +95,22 @@ fn fill_problem(bar: Bar, timeline: Timeline) -> Problem? {
   match timeline.fill() {
     :full => none
     :short(_) if bar.mark is not none => none
-    :short(missing) => Problem {
-      at: bar.notes[bar.notes.size - 1].token,
-      message: "bar {bar.number} is {timeline.as_fraction(missing)} short of {bar.meter.name}",
+    :short(missing) => {
+      amount = timeline.as_fraction(missing).text()
+      proof timeline.spells_gap(bar, bar.notes.size, amount)
+      Problem {
+        at: bar.notes[bar.notes.size - 1].token,
+        message: "bar {bar.number} is {amount} short of {bar.meter.name}",
+      }
     }
     :overfull(index, excess) => {
+      amount = timeline.as_fraction(excess).text()
+      proof timeline.spells_gap(bar, index + 1, amount)
       note = bar.notes[index]
       kind = if note.is_rest { "rest" } else { "note" }
       later = bar.notes.size - index - 1
       var message = "bar {bar.number} is overfull: "
-      message.add("this {kind} exceeds {bar.meter.name} by {timeline.as_fraction(excess)}")
+      message.add("this {kind} exceeds {bar.meter.name} by {amount}")
       if later > 0 { message.add(", with {later} more to come") }
       Problem { at: note.token, message }
     }

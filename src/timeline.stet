@@ -79,7 +79,7 @@ pub fn Timeline.new(bar: Bar) -> Timeline {
 }
 
 pub fn Timeline.as_fraction(self, ticks: Nat) -> Fraction {
-  claim result.equals(ticks.value(), @ticks_per_whole.value())
+  claim result.value() == rational.of(ticks.value(), @ticks_per_whole.value())
 
   Fraction { numerator: ticks, denominator: @ticks_per_whole }
 }
@@ -205,4 +205,21 @@ pub proof fn Timeline.fills_as(self, bar: Bar) {
 proof fn Timeline.ticks_compare(self, a: Rational, b: Rational, a_ticks: Int, b_ticks: Int) {
   require @measures(a, a_ticks), @measures(b, b_ticks)
   claim a.is_less_than(b) == (a_ticks < b_ticks) and b.is_less_than(a) == (b_ticks < a_ticks)
+}
+
+// The ticks between the bar line and the end of the first `count` notes spell the true gap.
+pub proof fn Timeline.spells_gap(self, bar: Bar, count: Int, text: [u8]) {
+  require @counts(bar), 0 <= count <= @notes.size
+
+  spec end = rules.filled_by(bar, count)
+  spec length = rules.length_of(bar)
+  spec over = rational.of(total(@notes[..count]) - @bar.value(), @ticks_per_whole.value())
+  spec under = rational.of(@bar.value() - total(@notes[..count]), @ticks_per_whole.value())
+  claim if fraction.spells(text, over) { fraction.spells(text, end.minus(length)) }
+  claim if fraction.spells(text, under) { fraction.spells(text, length.minus(end)) }
+
+  @fills_as(bar)
+  prove @measures(end, total(@notes[..count]))
+  if fraction.spells(text, over) { fraction.spells_equal_value(text, over, end.minus(length)) }
+  if fraction.spells(text, under) { fraction.spells_equal_value(text, under, length.minus(end)) }
 }
