@@ -1,5 +1,6 @@
 // Groups a bar's notes under beams.
-import ./piece { Note }
+import ./piece { Bar, Note }
+import ./rules
 import ./timeline { Timeline, total }
 
 // A beam covers the notes from `first` to `last`. One note by itself has a flag, and no beam.
@@ -13,13 +14,69 @@ spec fn are_in_order(beams: [Beam]) -> Bool {
   every at in 1..beams.size { beams[at - 1].last < beams[at].first }
 }
 
-pub fn find(notes: [Note], timeline: Timeline) -> List<Beam> {
+// Says whether these beams join just the neighbors that the rules say to.
+pub spec fn are_right_for(beams: [Beam], bar: Bar) -> Bool {
+  are_in_order(beams)
+    and (every beam in beams { beam.last < bar.notes.size })
+    and every at in 0..bar.notes.size { joins_next(beams, at) == rules.is_beamed_to_next(bar, at) }
+}
+
+pub fn of_bar(bar: Bar, timeline: Timeline) -> List<Beam> {
+  proved require timeline.counts(bar)
+  claim are_right_for(result, bar)
+
+  claim every beam in result { stays_in_its_beat(beam, bar) }
+
+  beams = find(bar.notes, timeline)
+  prove every at in 0..bar.notes.size {
+    joins_next(beams, at) == rules.is_beamed_to_next(bar, at)
+  } by {
+    timeline.neighbors_agree(bar, at)
+    if beams.first_where(beam => beam.first <= at < beam.last) is some(beam) {
+      timeline.neighbors_share_a_beat(beam.first, beam.last, at)
+    }
+  }
+
+  prove every beam in beams { stays_in_its_beat(beam, bar) } by { beat_holds(beam, bar, timeline) }
+  beams
+}
+
+// The beam crosses no declared beat boundary, and doesn't run past the bar line.
+spec fn stays_in_its_beat(beam: Beam, bar: Bar) -> Bool {
+  if beam.last >= bar.notes.size { return false }
+
+  start = rules.time_after(bar, beam.first)
+  end = rules.time_after(bar, beam.last + 1)
+  not rules.length_of(bar).is_less_than(end) and every count in 0..=bar.meter.beats.size {
+    not (start.is_less_than(rules.boundary(bar, count))
+      and rules.boundary(bar, count).is_less_than(end))
+  }
+}
+
+proof fn beat_holds(beam: Beam, bar: Bar, timeline: Timeline) {
+  require timeline.counts(bar)
+  require any beat in 0..timeline.beats.size { timeline.lie_in(beam.first, beam.last, beat) }
+  claim stays_in_its_beat(beam, bar)
+
+  start = rules.time_after(bar, beam.first)
+  end = rules.time_after(bar, beam.last + 1)
+  timeline.times_agree(bar, beam.last + 1, 0)
+  prove every count in 0..=bar.meter.beats.size {
+    not (start.is_less_than(rules.boundary(bar, count))
+      and rules.boundary(bar, count).is_less_than(end))
+  } by {
+    timeline.times_agree(bar, beam.first, count)
+    timeline.times_agree(bar, beam.last + 1, count)
+  }
+}
+
+fn find(notes: [Note], timeline: Timeline) -> List<Beam> {
   require notes.size == timeline.notes.size
   claim are_in_order(result)
 
   // A beam covers only short notes, and they share a beat.
   claim every beam in result {
-    beam.last < notes.size and every at in beam.first..=beam.last { notes[at].can_be_beamed() }
+    beam.last < notes.size and every at in beam.first..=beam.last { rules.is_short_note(notes[at]) }
   }
 
   claim every beam in result {
@@ -29,8 +86,8 @@ pub fn find(notes: [Note], timeline: Timeline) -> List<Beam> {
   // Short neighbors that share a beat are always under one beam.
   claim every at in 0..notes.size - 1 {
     every beat in 0..timeline.beats.size {
-      if notes[at].can_be_beamed()
-          and notes[at + 1].can_be_beamed()
+      if rules.is_short_note(notes[at])
+          and rules.is_short_note(notes[at + 1])
           and timeline.lie_in(at, at + 1, beat) {
         joins_next(result, at)
       }

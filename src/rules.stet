@@ -1,6 +1,7 @@
 // The rules of a bar, in plain fractions of a whole note. The claims on the report use these, so
 // they don't depend on how the code counts in ticks.
-import ./piece { Bar, durations_of }
+import ./fraction
+import ./piece { Bar, Note, durations_of }
 import ./rational { Rational }
 
 pub spec fn length_of(bar: Bar) -> Rational { bar.meter.length.value() }
@@ -28,4 +29,40 @@ pub spec fn first_overfills(bar: Bar, at: Int) -> Bool {
   0 <= at < bar.notes.size
     and length_of(bar).is_less_than(filled_by(bar, at + 1))
     and every count in 0..=at { not length_of(bar).is_less_than(filled_by(bar, count)) }
+}
+
+// The time in the bar at which its first `count` notes are over. A pickup that's short ends at the
+// bar line, and any other bar starts on its first beat.
+pub spec fn time_after(bar: Bar, count: Int) -> Rational {
+  require 0 <= count <= bar.notes.size
+
+  if bar.mark != :pickup or not is_short(bar) { return filled_by(bar, count) }
+  length_of(bar).minus(filled(bar)).plus(filled_by(bar, count))
+}
+
+// The time at which the bar's first `count` beats are over.
+pub spec fn boundary(bar: Bar, count: Int) -> Rational {
+  require 0 <= count <= bar.meter.beats.size
+
+  rational.sum(fraction.values(bar.meter.beats[..count]))
+}
+
+// Says whether the notes from `first` to `last` lie wholly within this beat.
+pub spec fn lie_in(bar: Bar, first: Int, last: Int, beat: Int) -> Bool {
+  0 <= first <= last < bar.notes.size
+    and 0 <= beat < bar.meter.beats.size
+    and not time_after(bar, first).is_less_than(boundary(bar, beat))
+    and not boundary(bar, beat + 1).is_less_than(time_after(bar, last + 1))
+}
+
+pub spec fn is_short_note(note: Note) -> Bool {
+  not note.is_rest and note.written.value().is_less_than(rational.of(1, 4))
+}
+
+// Neighbors that share a beat are beamed if they're written shorter than a quarter note.
+pub spec fn is_beamed_to_next(bar: Bar, at: Int) -> Bool {
+  0 <= at < bar.notes.size - 1
+    and is_short_note(bar.notes[at])
+    and is_short_note(bar.notes[at + 1])
+    and any beat in 0..bar.meter.beats.size { lie_in(bar, at, at + 1, beat) }
 }

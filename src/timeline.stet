@@ -32,14 +32,16 @@ pub spec fn Timeline.measures(self, length: Rational, ticks: Int) -> Bool {
   length.denominator > 0 and length.equals(rational.of(ticks, @ticks_per_whole.value()))
 }
 
-// Says whether every length in the bar is counted exactly.
+// Says whether every length in the bar is counted exactly, and so is the time before it starts.
 pub spec fn Timeline.counts(self, bar: Bar) -> Bool {
   @ticks_per_whole.value() > 0
     and @measures(bar.meter.length.value(), @bar.value())
+    and total(@beats) == @bar.value()
     and @beats.size == bar.meter.beats.size
     and @notes.size == bar.notes.size
     and (every at, beat in bar.meter.beats { @measures(beat.value(), @beats[at].value()) })
-    and every at, note in bar.notes { @measures(duration_of(note), @notes[at].value()) }
+    and (every at, note in bar.notes { @measures(duration_of(note), @notes[at].value()) })
+    and @start.value() == if bar.mark == :pickup { max(@bar.value() - total(@notes), 0) } else { 0 }
 }
 
 pub fn Timeline.new(bar: Bar) -> Timeline {
@@ -219,7 +221,60 @@ pub proof fn Timeline.spells_gap(self, bar: Bar, count: Int, text: [u8]) {
   claim if fraction.spells(text, under) { fraction.spells(text, length.minus(end)) }
 
   @fills_as(bar)
-  prove @measures(end, total(@notes[..count]))
+  @ticks_combine(end, length, total(@notes[..count]), @bar.value())
+  @ticks_combine(length, end, @bar.value(), total(@notes[..count]))
   if fraction.spells(text, over) { fraction.spells_equal_value(text, over, end.minus(length)) }
   if fraction.spells(text, under) { fraction.spells_equal_value(text, under, length.minus(end)) }
+}
+
+pub proof fn Timeline.neighbors_share_a_beat(self, first: Int, last: Int, at: Int) {
+  require first <= at < last, any beat in 0..@beats.size { @lie_in(first, last, beat) }
+  claim any beat in 0..@beats.size { @lie_in(at, at + 1, beat) }
+
+  prove every beat in 0..@beats.size {
+    if @lie_in(first, last, beat) { @lie_in(at, at + 1, beat) }
+  }
+}
+
+// A beat holds the same notes whether it's measured in ticks or in plain fractions.
+pub proof fn Timeline.neighbors_agree(self, bar: Bar, at: Int) {
+  require @counts(bar)
+  claim every beat in 0..@beats.size {
+    @lie_in(at, at + 1, beat) == rules.lie_in(bar, at, at + 1, beat)
+  } by {
+    if 0 <= at < @notes.size - 1 {
+      @times_agree(bar, at, beat)
+      @times_agree(bar, at + 2, beat + 1)
+    }
+  }
+}
+
+pub proof fn Timeline.times_agree(self, bar: Bar, notes: Int, beats: Int) {
+  require @counts(bar), 0 <= notes <= @notes.size, 0 <= beats <= @beats.size
+
+  spec time = rules.time_after(bar, notes)
+  spec boundary = rules.boundary(bar, beats)
+  claim time.is_less_than(boundary) == (@time_after(notes) < total(@beats[..beats]))
+  claim boundary.is_less_than(time) == (total(@beats[..beats]) < @time_after(notes))
+  claim rules.length_of(bar).is_less_than(time) == (@bar.value() < @time_after(notes))
+
+  @fills_as(bar)
+  spec length = rules.length_of(bar)
+  prove @measures(rules.filled(bar), total(@notes))
+  prove @measures(rules.filled_by(bar, notes), total(@notes[..notes]))
+  @ticks_combine(length, rules.filled(bar), @bar.value(), total(@notes))
+  @ticks_combine(
+    length.minus(rules.filled(bar)),
+    rules.filled_by(bar, notes),
+    @bar.value() - total(@notes),
+    total(@notes[..notes]),
+  )
+  ticks_add_up(fraction.values(bar.meter.beats[..beats]), @beats[..beats], @ticks_per_whole.value())
+  @ticks_compare(length, time, @bar.value(), @time_after(notes))
+  @ticks_compare(time, boundary, @time_after(notes), total(@beats[..beats]))
+}
+
+proof fn Timeline.ticks_combine(self, a: Rational, b: Rational, a_ticks: Int, b_ticks: Int) {
+  require @measures(a, a_ticks), @measures(b, b_ticks)
+  claim @measures(a.plus(b), a_ticks + b_ticks) and @measures(a.minus(b), a_ticks - b_ticks)
 }
