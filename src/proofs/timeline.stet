@@ -1,0 +1,110 @@
+// Lemmas that carry what's found in ticks over to the plain fractions of rules.stet.
+part of timeline
+
+// If each length is counted exactly, then so is their sum.
+proof fn ticks_add_up(lengths: [Rational], ticks: [Nat], whole: Int) {
+  require ticks.size == lengths.size
+  require every at, length in lengths { length.equals(rational.of(ticks[at].value(), whole)) }
+  claim rational.sum(lengths).equals(rational.of(total(ticks), whole))
+
+  if lengths.size > 0 {
+    last = lengths.size - 1
+    ticks_add_up(lengths[..last], ticks[..last], whole)
+    rational.ticks_add(lengths, last, total(ticks[..last]), ticks[last].value(), whole)
+  }
+}
+
+// Counting in ticks finds what plain fractions would.
+pub proof fn Timeline.fills_as(self, bar: Bar) {
+  require @counts(bar)
+  claim (total(@notes) < @bar.value()) == rules.is_short(bar)
+  claim (total(@notes) > @bar.value()) == rules.is_overfull(bar)
+
+  spec length = rules.length_of(bar)
+  claim every count in 0..=@notes.size {
+    @measures(rules.filled_by(bar, count), total(@notes[..count]))
+      and (total(@notes[..count]) > @bar.value())
+        == length.is_less_than(rules.filled_by(bar, count))
+  } by {
+    ticks_add_up(durations_of(bar.notes[..count]), @notes[..count], @ticks_per_whole.value())
+    @ticks_compare(length, rules.filled_by(bar, count), @bar.value(), total(@notes[..count]))
+  }
+
+  ticks_add_up(durations_of(bar.notes), @notes, @ticks_per_whole.value())
+  @ticks_compare(length, rules.filled(bar), @bar.value(), total(@notes))
+}
+
+proof fn Timeline.ticks_compare(self, a: Rational, b: Rational, a_ticks: Int, b_ticks: Int) {
+  require @measures(a, a_ticks), @measures(b, b_ticks)
+  claim a.is_less_than(b) == (a_ticks < b_ticks) and b.is_less_than(a) == (b_ticks < a_ticks)
+}
+
+// The ticks between the bar line and the end of the first `count` notes spell the true gap.
+pub proof fn Timeline.spells_gap(self, bar: Bar, count: Int, text: [u8]) {
+  require @counts(bar), 0 <= count <= @notes.size
+
+  spec end = rules.filled_by(bar, count)
+  spec length = rules.length_of(bar)
+  spec over = rational.of(total(@notes[..count]) - @bar.value(), @ticks_per_whole.value())
+  spec under = rational.of(@bar.value() - total(@notes[..count]), @ticks_per_whole.value())
+  claim if fraction.spells(text, over) { fraction.spells(text, end.minus(length)) }
+  claim if fraction.spells(text, under) { fraction.spells(text, length.minus(end)) }
+
+  @fills_as(bar)
+  @ticks_combine(end, length, total(@notes[..count]), @bar.value())
+  @ticks_combine(length, end, @bar.value(), total(@notes[..count]))
+  if fraction.spells(text, over) { fraction.spells_equal_value(text, over, end.minus(length)) }
+  if fraction.spells(text, under) { fraction.spells_equal_value(text, under, length.minus(end)) }
+}
+
+pub proof fn Timeline.neighbors_share_a_beat(self, first: Int, last: Int, at: Int) {
+  require first <= at < last, any beat in 0..@beats.size { @lie_in(first, last, beat) }
+  claim any beat in 0..@beats.size { @lie_in(at, at + 1, beat) }
+
+  prove every beat in 0..@beats.size {
+    if @lie_in(first, last, beat) { @lie_in(at, at + 1, beat) }
+  }
+}
+
+// A beat holds the same notes whether it's measured in ticks or in plain fractions.
+pub proof fn Timeline.neighbors_agree(self, bar: Bar, at: Int) {
+  require @counts(bar)
+  claim every beat in 0..@beats.size {
+    @lie_in(at, at + 1, beat) == rules.lie_in(bar, at, at + 1, beat)
+  } by {
+    if 0 <= at < @notes.size - 1 {
+      @times_agree(bar, at, beat)
+      @times_agree(bar, at + 2, beat + 1)
+    }
+  }
+}
+
+pub proof fn Timeline.times_agree(self, bar: Bar, notes: Int, beats: Int) {
+  require @counts(bar), 0 <= notes <= @notes.size, 0 <= beats <= @beats.size
+
+  spec time = rules.time_after(bar, notes)
+  spec boundary = rules.boundary(bar, beats)
+  claim time.is_less_than(boundary) == (@time_after(notes) < total(@beats[..beats]))
+  claim boundary.is_less_than(time) == (total(@beats[..beats]) < @time_after(notes))
+  claim rules.length_of(bar).is_less_than(time) == (@bar.value() < @time_after(notes))
+
+  @fills_as(bar)
+  spec length = rules.length_of(bar)
+  prove @measures(rules.filled(bar), total(@notes))
+  prove @measures(rules.filled_by(bar, notes), total(@notes[..notes]))
+  @ticks_combine(length, rules.filled(bar), @bar.value(), total(@notes))
+  @ticks_combine(
+    length.minus(rules.filled(bar)),
+    rules.filled_by(bar, notes),
+    @bar.value() - total(@notes),
+    total(@notes[..notes]),
+  )
+  ticks_add_up(fraction.values(bar.meter.beats[..beats]), @beats[..beats], @ticks_per_whole.value())
+  @ticks_compare(length, time, @bar.value(), @time_after(notes))
+  @ticks_compare(time, boundary, @time_after(notes), total(@beats[..beats]))
+}
+
+proof fn Timeline.ticks_combine(self, a: Rational, b: Rational, a_ticks: Int, b_ticks: Int) {
+  require @measures(a, a_ticks), @measures(b, b_ticks)
+  claim @measures(a.plus(b), a_ticks + b_ticks) and @measures(a.minus(b), a_ticks - b_ticks)
+}
