@@ -6,11 +6,11 @@ import ./timeline { Timeline, total }
 // A beam covers the notes from `first` to `last`. One note by itself has a flag, and no beam.
 pub data Beam { first: Size, last: Size } where first < last
 
-spec fn joins_next(beams: [Beam], at: Int) -> Bool {
+pub spec fn joins_next(beams: [Beam], at: Int) -> Bool {
   any beam in beams { beam.first <= at < beam.last }
 }
 
-spec fn are_in_order(beams: [Beam]) -> Bool {
+pub spec fn are_in_order(beams: [Beam]) -> Bool {
   every at in 1..beams.size { beams[at - 1].last < beams[at].first }
 }
 

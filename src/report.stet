@@ -26,7 +26,7 @@ fn check_bars(bars: [Bar]) -> Report {
     invariant are_reported(report.problems, bars[..index])
 
     timeline = Timeline(bar)
-    notes = listing.with_beams(bar.notes, beams.of_bar(bar, timeline))
+    notes = listing.with_beams(bar, beams.of_bar(bar, timeline))
     report.listing.add("{heading(bar, timeline.fill())}: {notes}\n")
     for sound in sounds[index] { report.listing.add(sound_line(bar, sound)) }
     if fill_problem(bar, timeline) is some(problem) { report.problems.push(problem) }
