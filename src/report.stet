@@ -7,32 +7,92 @@ import ./piece { Bar }
 import ./rules
 import ./source { Problem, Source }
 import ./ties { Sound }
-import ./timeline { Fill, Timeline }
+import ./timeline { Timeline }
 
 // `listing` has a line for each bar and each tied sound. It's empty if the piece can't be parsed.
 pub data Report { listing: Text = "", problems: List<Problem> = [] }
 
 pub fn check(source: Source) -> Report {
+  // There's no problem just when the piece can be parsed and all of its bars pass.
+  spec parsed = parser.parse(source.tokens())
+  claim result.problems.is_empty()
+    == (parsed succeeds and every bar in parsed { rules.passes(bar) })
+  claim if parsed succeeds {
+    are_reported(result.problems, parsed)
+      and lists(result.listing, parsed, ties.sounds_by_bar(parsed))
+  }
+
+  claim if parsed fails problem { result.problems == [problem] and result.listing == "" }
+
   bars = parser.parse(source.tokens()) catch problem { return Report { problems: [problem] } }
   check_bars(bars)
 }
 
 fn check_bars(bars: [Bar]) -> Report {
   claim are_reported(result.problems, bars)
+  claim lists(result.listing, bars, ties.sounds_by_bar(bars))
 
   var report = Report {}
   sounds = ties.sounds_by_bar(bars)
+  spec var entries: [Entry] = []
   for index, bar in bars {
+    invariant entries.size == index and report.listing == entries.flat_map(entry => entry.text())
+    invariant every done, entry in entries { entry.shows(bars[done], sounds[done]) }
     invariant are_reported(report.problems, bars[..index])
 
     timeline = Timeline(bar)
     notes = listing.with_beams(bar, beams.of_bar(bar, timeline))
-    report.listing.add("{heading(bar, timeline.fill())}: {notes}\n")
-    for sound in sounds[index] { report.listing.add(sound_line(bar, sound)) }
+    title = heading(bar, timeline)
+    tie_lines = sounds[index].map(sound => sound_line(bar, sound))
+    report.listing.add("{title}: {notes}\n")
+    report.listing.add(tie_lines.join(""))
+    spec entries += [Entry { title, notes, tie_lines }]
     if fill_problem(bar, timeline) is some(problem) { report.problems.push(problem) }
   }
 
+  spec listed = Listing { entries }
+  prove report.listing == listed.entries.flat_map(entry => entry.text())
   report
+}
+
+// What's listed for one bar.
+spec data Entry { title: [u8], notes: [u8], tie_lines: [Text] }
+
+spec data Listing { entries: [Entry] }
+
+spec fn lists(text: [u8], bars: [Bar], sounds: [List<Sound>]) -> Bool {
+  any listed: Listing {
+    text == listed.entries.flat_map(entry => entry.text())
+      and listed.entries.size == bars.size == sounds.size
+      and every at, entry in listed.entries { entry.shows(bars[at], sounds[at]) }
+  }
+}
+
+spec fn Entry.text(self) -> [u8] { @title + ": " + @notes + "\n" + @tie_lines.join("") }
+
+spec fn Entry.shows(self, bar: Bar, sounds: [Sound]) -> Bool {
+  is_title(@title, bar)
+    and listing.shows_bar(@notes, bar)
+    and @tie_lines.size == sounds.size
+    and every at, line in @tie_lines { shows_sound(line, bar, sounds[at]) }
+}
+
+spec fn is_title(title: [u8], bar: Bar) -> Bool {
+  if rules.is_overfull(bar) { return title == "bar {bar.number} (overfull)" }
+  if not rules.is_short(bar) { return title == "bar {bar.number}" }
+  match bar.mark {
+    none => title == "bar {bar.number} (short)"
+    some(:pickup) => title == "bar {bar.number} (pickup)"
+    some(:partial) => title == "bar {bar.number} (partial)"
+  }
+}
+
+spec fn shows_sound(line: [u8], bar: Bar, sound: Sound) -> Bool {
+  ending = if sound.last_bar == bar.number { "" } else { ", ending in bar {sound.last_bar}" }
+  any amount: Text {
+    fraction.spells(amount, sound.length.value())
+      and line == "  tie: " + sound.notes.join("~") + " is one sound of " + amount + ending + "\n"
+  }
 }
 
 // Each bar that doesn't pass has one problem, in order, and there's no other.
@@ -72,8 +132,12 @@ spec fn says_excess(problem: Problem, bar: Bar, at: Int) -> Bool {
   }
 }
 
-fn heading(bar: Bar, fill: Fill) -> Text {
-  match fill {
+fn heading(bar: Bar, timeline: Timeline) -> Text {
+  proved require timeline.counts(bar)
+  claim is_title(result, bar)
+
+  proof timeline.fills_as(bar)
+  match timeline.fill() {
     :full => "bar {bar.number}"
     :short(_) => "bar {bar.number} ({bar.mark?.name else "short"})"
     :overfull(_, _) => "bar {bar.number} (overfull)"
@@ -81,6 +145,8 @@ fn heading(bar: Bar, fill: Fill) -> Text {
 }
 
 fn sound_line(bar: Bar, sound: Sound) -> Text {
+  claim shows_sound(result, bar, sound)
+
   ending = if sound.last_bar == bar.number { "" } else { ", ending in bar {sound.last_bar}" }
   "  tie: {sound.notes.join("~")} is one sound of {sound.length}{ending}\n"
 }
