@@ -1,6 +1,5 @@
 // Checks a whole piece, and words the result.
 import ./beams
-import ./fraction
 import ./listing
 import ./parser
 import ./piece { Bar }
@@ -8,6 +7,7 @@ import ./rules
 import ./source { Problem, Source }
 import ./ties { Sound }
 import ./timeline { Timeline }
+import ./wording { Entry, Listing, are_reported, explains, is_title, lists, shows_sound }
 
 // `listing` has a line for each bar and each tied sound. It's empty if the piece can't be parsed.
 pub data Report { listing: Text = "", problems: List<Problem> = [] }
@@ -53,83 +53,6 @@ fn check_bars(bars: [Bar]) -> Report {
   spec listed = Listing { entries }
   prove report.listing == listed.entries.flat_map(entry => entry.text())
   report
-}
-
-// What's listed for one bar.
-spec data Entry { title: [u8], notes: [u8], tie_lines: [Text] }
-
-spec data Listing { entries: [Entry] }
-
-spec fn lists(text: [u8], bars: [Bar], sounds: [List<Sound>]) -> Bool {
-  any listed: Listing {
-    text == listed.entries.flat_map(entry => entry.text())
-      and listed.entries.size == bars.size == sounds.size
-      and every at, entry in listed.entries { entry.shows(bars[at], sounds[at]) }
-  }
-}
-
-spec fn Entry.text(self) -> [u8] { @title + ": " + @notes + "\n" + @tie_lines.join("") }
-
-spec fn Entry.shows(self, bar: Bar, sounds: [Sound]) -> Bool {
-  is_title(@title, bar)
-    and listing.shows_bar(@notes, bar)
-    and @tie_lines.size == sounds.size
-    and every at, line in @tie_lines { shows_sound(line, bar, sounds[at]) }
-}
-
-spec fn is_title(title: [u8], bar: Bar) -> Bool {
-  if rules.is_overfull(bar) { return title == "bar {bar.number} (overfull)" }
-  if not rules.is_short(bar) { return title == "bar {bar.number}" }
-  match bar.mark {
-    none => title == "bar {bar.number} (short)"
-    some(:pickup) => title == "bar {bar.number} (pickup)"
-    some(:partial) => title == "bar {bar.number} (partial)"
-  }
-}
-
-spec fn shows_sound(line: [u8], bar: Bar, sound: Sound) -> Bool {
-  ending = if sound.last_bar == bar.number { "" } else { ", ending in bar {sound.last_bar}" }
-  any amount: Text {
-    fraction.spells(amount, sound.length.value())
-      and line == "  tie: " + sound.notes.join("~") + " is one sound of " + amount + ending + "\n"
-  }
-}
-
-// Each bar that doesn't pass has one problem, in order, and there's no other.
-spec fn are_reported(problems: [Problem], bars: [Bar]) -> Bool {
-  faulty = bars.filter(bar => not rules.passes(bar))
-  problems.size == faulty.size and every at, problem in problems { explains(problem, faulty[at]) }
-}
-
-spec fn explains(problem: Problem, bar: Bar) -> Bool {
-  if rules.is_short(bar) { return says_what_is_missing(problem, bar) }
-  any at in 0..bar.notes.size {
-    rules.first_overfills(bar, at) and says_excess(problem, bar, at)
-  }
-}
-
-spec fn says_what_is_missing(problem: Problem, bar: Bar) -> Bool {
-  problem.at == bar.notes[bar.notes.size - 1].token and any amount: Text {
-    fraction.spells(amount, rules.length_of(bar).minus(rules.filled(bar)))
-      and problem.message == "bar {bar.number} is {amount} short of {bar.meter.name}"
-  }
-}
-
-spec fn says_excess(problem: Problem, bar: Bar, at: Int) -> Bool {
-  require 0 <= at < bar.notes.size
-
-  kind = if bar.notes[at].is_rest { "rest" } else { "note" }
-  more = if at + 1 < bar.notes.size {
-    ", with {bar.notes.size - (at + 1)} more to come"
-  } else {
-    ""
-  }
-
-  problem.at == bar.notes[at].token and any amount: Text {
-    fraction.spells(amount, rules.filled_by(bar, at + 1).minus(rules.length_of(bar)))
-      and problem.message
-        == "bar {bar.number} is overfull: this {kind} exceeds {bar.meter.name} by {amount}{more}"
-  }
 }
 
 fn heading(bar: Bar, timeline: Timeline) -> Text {
