@@ -18,6 +18,18 @@ data Options {
 Options is cli.Cli { file as "FILE" }
 
 fn main() -> u8 {
+  // The code is 0 just when the piece has no mistake, unless the output was lost.
+  claim every io.Reader.read_all(_, _) returned bytes {
+    result
+      == if io.with_stdout failed _ { 3 } else if report.is_right(Source(bytes)) { 0 } else { 1 }
+  }
+
+  // If no piece was read, the code is 0 only for a request for help.
+  claim if not io.Reader.read_all returned _ {
+    result
+      == if any cli.read<Options>(_, _, _, _, _) failed e { e.reason is :help } { 0 } else { 2 }
+  }
+
   options = cli.read<Options>("rhythm") catch e { return cli.report(e) }
   file = options.file?.file()
   bytes = io.reader_or_stdin(file?.path()).read_all() catch e {

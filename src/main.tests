@@ -69,6 +69,14 @@ test "an empty piece doesn't pass" with scenarios {
   })
 }
 
+test "a request for help exits with 0, and checks nothing" with scenarios {
+  with_tool(() => {
+    result = run_command("--help long")
+    expect result.exit_code == 0 and result.stderr == ""
+    expect result.stdout.starts_with("usage: rhythm [FILE]")
+  })
+}
+
 test "a missing file or an unknown option exits with 2" with scenarios {
   with_tool(() => {
     expect run_command("x")

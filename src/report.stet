@@ -12,6 +12,11 @@ import ./wording { Entry, Listing, are_reported, explains, is_title, lists, show
 // `listing` has a line for each bar and each tied sound. It's empty if the piece can't be parsed.
 pub data Report { listing: Text = "", problems: List<Problem> = [] }
 
+// Says whether the piece can be parsed, and all of its bars pass.
+pub spec fn is_right(source: Source) -> Bool {
+  parser.parse(source.tokens()) returns bars and every bar in bars { rules.passes(bar) }
+}
+
 pub fn check(source: Source) -> Report {
   // There's no problem just when the piece can be parsed and all of its bars pass.
   spec parsed = parser.parse(source.tokens())

@@ -38,6 +38,10 @@ expect_count 1 err 'one-note-too-many:500002:1: bar 1 is overfull: this note exc
 { piece 5000 '3:2(1/4 '; echo '1/4 1/4'; piece 5000 ')' | tail -n 1; } > deep-tuplets
 expect_exit 0 deep-tuplets
 
+# A reader that leaves early ends the program as it would any other, and never with 0.
+{ code=0; "$PROGRAM" many-bars || code=$?; echo "$code" > code; } | head -n 1 > out
+[ "$(cat code)" = 141 ] || { echo "expected 141 for a closed pipe, but got $(cat code)"; exit 1; }
+
 if [ -w /dev/full ]; then
   code=0
   "$PROGRAM" deep-tuplets > /dev/full 2> err || code=$?
