@@ -4,7 +4,7 @@
 import cli
 import io
 import ./report
-import ./source { Source }
+import ./source { Problem, Source }
 
 const exit_mistakes: u8 = 1
 const exit_unreadable: u8 = 2
@@ -30,6 +30,20 @@ fn main() -> u8 {
       == if any cli.read<Options>(_, _, _, _, _) failed e { e.reason is :help } { 0 } else { 2 }
   }
 
+  // What's printed is the piece's own report, and all of it.
+  claim every io.Reader.read_all(_, _) returned bytes {
+    result == 3 or io.printed() == report.check(Source(bytes)).listing.bytes
+  }
+
+  claim before print_problems(source, _, problems) {
+    any io.Reader.read_all(_, _) returned bytes {
+      source == Source(bytes) and problems == report.check(source).problems
+    }
+  }
+
+  claim if result == 1 { print_problems.calls.size == 1 }
+  claim never uses io.print_error except [print_problems]
+
   options = cli.read<Options>("rhythm") catch e { return cli.report(e) }
   file = options.file?.file()
   bytes = io.reader_or_stdin(file?.path()).read_all() catch e {
@@ -43,6 +57,16 @@ fn main() -> u8 {
   }
 
   name: Text = if file is some(named) { named.text() } else { "<stdin>" }
-  for problem in checked.problems { io.print_error(source.describe(name, problem)) }
+  print_problems(source, name, checked.problems)
   if checked.problems.is_empty() { 0 } else { exit_mistakes }
+}
+
+fn print_problems(source: Source, name: Str, problems: [Problem]) {
+  claim io.print_error.calls.size == problems.size
+  claim before io.print_error(text) {
+    io.print_error.calls.size < problems.size
+      and text == source.describe(name, problems[io.print_error.calls.size])
+  }
+
+  for problem in problems { io.print_error(source.describe(name, problem)) }
 }

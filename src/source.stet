@@ -42,6 +42,10 @@ pub fn Source.tokens(self) -> List<Token> {
 // Returns three lines: the place and the message, the line of the piece, and a mark under the
 // token.
 pub fn Source.describe(self, name: Str, problem: Problem) -> Text {
+  // The first line is word for word, unless it has something that a terminal would act on.
+  spec first_line = "{name}:{problem.at.line}:{problem.at.column}: {problem.message}"
+  claim if is_safe_to_print(first_line) { result.bytes.starts_with(first_line + "\n") }
+
   at = problem.at
   line = @lines.get(at.line - 1) else ""  // An empty file has no lines.
   start = at.column - 1
@@ -55,4 +59,12 @@ pub fn Source.describe(self, name: Str, problem: Problem) -> Text {
   "{heading}\n  {printable(lead + at.text + trail)}\n  {mark}"
 }
 
-fn printable(text: Str) -> Text { printf.replace_control_chars(text.replace("\t", " ")) }
+spec fn is_safe_to_print(text: Str) -> Bool {
+  not text.has('\t') and every char in text.chars { not char.is_unsafe_to_print() }
+}
+
+fn printable(text: Str) -> Text {
+  claim if is_safe_to_print(text) { result == text }
+
+  printf.replace_control_chars(text.replace("\t", " "))
+}
