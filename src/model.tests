@@ -25,37 +25,58 @@ type Eighths = Int where 1 <= it <= 4
 type Kind = plain | also_plain | tied | rest
 type Start = unmarked | pickup | partial
 
-// A note may open a tuplet, and may close the innermost one.
-data DrawnNote { value: Value, dots: Dots, kind: Kind, opens: Ratio?, closes: Bool }
+// A note may open tuplets, and may close the innermost ones.
+data DrawnNote { value: Value, dots: Dots, kind: Kind, opens: Opens, closes: Closes }
+
+type Opens = List<Ratio> where it.size <= 2
+type Closes = Int where 0 <= it <= 2
 
 // If `is_topped_up`, a bar that has room gets a last note that fills it.
 data DrawnBar { beats: List<Eighths>, start: Start, notes: List<DrawnNote>, is_topped_up: Bool }
   where beats.size > 0 and notes.size > 0
 
-// `text` is the note alone, and `before` and `after` are the tuplet marks around it.
+// `first` and `last` are the positions of its notes in the bar.
+data ModelTuplet { ratio: Ratio, first: Int, last: Int }
+
+// `text` is the note alone, without its tie or its tuplet marks.
 data ModelNote {
   text: Text,
   written: Int,
   ticks: Int,
   is_rest: Bool = false,
   is_tied: Bool = false,
-  before: Text = "",
-  after: Text = "",
 }
 
-data ModelBar { number: Int, beats: List<Int>, start: Start, notes: List<ModelNote> }
+data ModelBar {
+  number: Int,
+  beats: List<Int>,
+  start: Start,
+  notes: List<ModelNote>,
+  tuplets: List<ModelTuplet>,
+}
 
 fn shown(ticks: Int) -> Text { "{ticks / ticks.gcd(whole)}/{whole / ticks.gcd(whole)}" }
 
-fn model_notes(bar: DrawnBar) -> List<ModelNote> {
-  var notes = List<ModelNote>(), open = List<Ratio>()
+// Returns them in the order that they open. One that nothing closes lasts to the last drawn note.
+fn model_tuplets(bar: DrawnBar) -> List<ModelTuplet> {
+  var tuplets = List<ModelTuplet>(), open = List<Int>()
   for at, drawn in bar.notes {
-    var before = "", after = ""
-    if drawn.opens is some(ratio) and open.size < max_tuplet_depth {
-      open.push(ratio)
-      before = "{ratio.notes}:{ratio.time}("
+    for ratio in drawn.opens.first_items(max_tuplet_depth - open.size) {
+      open.push(tuplets.size)
+      tuplets.push(ModelTuplet { ratio, first: at, last: bar.notes.size - 1 })
     }
 
+    for _ in 0..drawn.closes {
+      if open.pop() is some(index) { tuplets[index].last = at }
+    }
+  }
+
+  tuplets
+}
+
+fn model_notes(bar: DrawnBar, tuplets: [ModelTuplet]) -> List<ModelNote> {
+  var notes = List<ModelNote>()
+  for at, drawn in bar.notes {
     var written = whole / drawn.value.denominator, addition = written
     for _ in 0..drawn.dots {
       addition /= 2
@@ -63,14 +84,16 @@ fn model_notes(bar: DrawnBar) -> List<ModelNote> {
     }
 
     var ticks = written
-    for ratio in open { ticks = ticks * ratio.time / ratio.notes }
-    if drawn.closes and open.pop() is not none { after = ")" }
-    if at == bar.notes.size - 1 { after += ")".repeat(open.size) }
+    for tuplet in tuplets {
+      if tuplet.first <= at <= tuplet.last {
+        ticks = ticks * tuplet.ratio.time / tuplet.ratio.notes
+      }
+    }
 
     is_rest = drawn.kind == :rest
     text = "{if is_rest { "r" } else { "" }}1/{drawn.value.denominator}{".".repeat(drawn.dots)}"
     is_tied = drawn.kind == :tied
-    notes.push(ModelNote { text, written, ticks, is_rest, is_tied, before, after })
+    notes.push(ModelNote { text, written, ticks, is_rest, is_tied })
   }
 
   room = bar.beats.sum() * whole / 8 - notes.sum(note => note.ticks)
@@ -86,7 +109,14 @@ fn model_bars(drawn: [DrawnBar]) -> List<ModelBar> {
   for at, bar in drawn {
     number = if drawn[0].start == :pickup { at } else { at + 1 }
     beats = bar.beats.map(eighths => eighths * whole / 8)
-    bars.push(ModelBar { number, beats, start: bar.start, notes: model_notes(bar) })
+    tuplets = model_tuplets(bar)
+    bars.push(ModelBar {
+      number,
+      beats,
+      start: bar.start,
+      notes: model_notes(bar, tuplets),
+      tuplets,
+    })
   }
 
   // A tie to a rest or to nothing is refused, which the parser's tests cover.
@@ -102,7 +132,28 @@ fn model_bars(drawn: [DrawnBar]) -> List<ModelBar> {
   bars
 }
 
-fn ModelNote.spelling(self) -> Text { "{@before}{@text}{if @is_tied { "~" } else { "" }}{@after}" }
+// `first` and `last` are the ends of the note's beam, and both are `at` if it has none. The
+// brackets go inside the tuplets that hold the whole beam, and outside the others.
+fn ModelBar.spelling(self, at: Int, first: Int, last: Int) -> Text {
+  var word = @notes[at].text + if @notes[at].is_tied { "~" } else { "" }
+  for holds_beam in [false, true] {
+    for index in reverse 0..@tuplets.size {
+      tuplet = @tuplets[index]
+      if (tuplet.first <= first and last <= tuplet.last) != holds_beam { continue }
+      if tuplet.first == at { word = "{tuplet.ratio.notes}:{tuplet.ratio.time}({word}" }
+      if tuplet.last == at { word += ")" }
+    }
+
+    if not holds_beam and at == first < last { word = "[{word}" }
+    if not holds_beam and first < last == at { word += "]" }
+  }
+
+  word
+}
+
+fn ModelBar.unbeamed(self) -> List<Text> {
+  List.filled_by(@notes.size, at => @spelling(at, at, at))
+}
 
 fn ModelBar.name(self) -> Text { "{@beats.sum() * 8 / whole}/8" }
 
@@ -113,7 +164,7 @@ fn ModelBar.room(self) -> Int { @beats.sum() - @ticks_of_first(@notes.size) }
 // The meter has a line to itself, and so does each note, so a problem's line says who's blamed.
 fn ModelBar.source(self) -> Text {
   mark = if @start == :unmarked { "" } else { @start.name }
-  notes = @notes.map(note => note.spelling()).join("\n")
+  notes = @unbeamed().join("\n")
   "time {@name()} = {@beats.map(beat => shown(beat)).join(" + ")} {mark}\n{notes} |\n"
 }
 
@@ -137,14 +188,13 @@ fn ModelBar.heading(self) -> Text {
   "bar {@number} ({if @start == :unmarked { "short" } else { @start.name }})"
 }
 
-// This leaves out the tuplet marks.
 fn ModelBar.beamed(self) -> Text {
   var words = List<Text>()
-  for at, note in @notes {
-    var word = if note.is_tied { "{note.text}~" } else { note.text }
-    if @is_beamed_to_next(at) and not @is_beamed_to_next(at - 1) { word = "[{word}" }
-    if @is_beamed_to_next(at - 1) and not @is_beamed_to_next(at) { word = "{word}]" }
-    words.push(word)
+  for at in 0..@notes.size {
+    var first = at, last = at
+    while @is_beamed_to_next(first - 1) { first -= 1 }
+    while @is_beamed_to_next(last) { last += 1 }
+    words.push(@spelling(at, first, last))
   }
 
   "{@heading()}: {words.join(" ")}"
@@ -184,14 +234,6 @@ fn tie_lines(bars: [ModelBar], number: Int) -> List<Text> {
   lines
 }
 
-// Removes the tuplet marks from a bar's line, and leaves its heading alone.
-fn without_tuplets(line: Str) -> Text {
-  (heading, some(notes)) = line.cut(':') else return line
-  var bare = notes.replace(")", "")
-  for ratio in Ratio.all { bare = bare.replace("{ratio.notes}:{ratio.time}(", "") }
-  "{heading}:{bare}"
-}
-
 test "the report matches the model's" (first: DrawnBar, others: List<DrawnBar>) {
   bars = model_bars([first] + others)
   checked = report.check(Source(bars.map(bar => bar.source()).join("")))
@@ -204,11 +246,11 @@ test "the report matches the model's" (first: DrawnBar, others: List<DrawnBar>) 
     meter_line += bar.notes.size + 1
   }
 
-  expect checked.listing.lines().map(line => without_tuplets(line)) == lines
+  expect checked.listing.lines().map(line => Text(line)) == lines
   expect checked.problems.map(problem => "{problem.at.line}: {problem.message}") == problems
 
   // Without its beams, each bar is listed as it was written.
   unbeamed = checked.listing.replace("[", "").replace("]", "")
   expect unbeamed.lines().filter(line => line.starts_with("bar")).map(line => Text(line))
-    == bars.map(bar => "{bar.heading()}: {bar.notes.map(note => note.spelling()).join(" ")}")
+    == bars.map(bar => "{bar.heading()}: {bar.unbeamed().join(" ")}")
 }
