@@ -1,0 +1,160 @@
+// Compares the parser with the grammar in README.md, on pieces that are right or nearly right. The
+// parser's claims are about what it accepts, so they'd all hold if it refused everything, lost a
+// note or put one in the wrong bar.
+import ./parser
+import ./report
+import ./source { Source }
+
+table Word | spelling: Str | quarters: Int = 0 {
+  quarter  | "1/4"         | 1
+  half     | "1/2"         | 2
+  rest     | "r1/4"
+  tie      | "~"
+  line     | "|"
+  ratio    | "3:2"
+  open     | "("
+  close    | ")"
+  pickup   | "pickup"
+  partial  | "partial"
+  time     | "time"
+  equals   | "="
+  plus     | "+"
+}
+
+data Refused {}
+
+// A reader by recursive descent. It describes each bar by its meter, its mark and the positions of
+// its notes.
+type Grammar { words: List<Word>, at: Int = 0, last_note: Word? = none, is_tied: Bool = false }
+
+fn Grammar.next(self) -> Word? { @words.get(@at) }
+
+fn Grammar.accept(edit self, word: Word) -> Bool {
+  if @next() != word { return false }
+  @at += 1
+  true
+}
+
+fn Grammar.need(edit self, word: Word) {
+  if not @accept(word) { fail Refused {} }
+}
+
+fn Grammar.length(edit self) -> Word {
+  if @accept(:quarter) { return :quarter }
+  @need(:half)
+  :half
+}
+
+fn Grammar.meter(edit self) -> Text {
+  @need(:time)
+  length = @length()
+  @need(:equals)
+  var beats: List<Word> = [@length()]
+  while @accept(:plus) { beats.push(@length()) }
+  if beats.sum(beat => beat.quarters) != length.quarters { fail Refused {} }
+  "{length.spelling} = {beats.map(beat => Text(beat.spelling)).join(" + ")}"
+}
+
+// Reads one or more notes, rests and tuplets.
+fn Grammar.items(edit self, edit places: List<Int>) {
+  loop {
+    if @accept(:ratio) {
+      @need(:open)
+      @items(edit places)
+      @need(:close)
+    } else {
+      places.push(@at)
+      @last_note = if not @is_tied and @accept(:rest) { Word.rest } else { @length() }
+      @is_tied = false
+    }
+
+    if not @is_tied and @last_note != :rest { @is_tied = @accept(:tie) }
+    if @next() is none | some(:line) | some(:close) { return }
+  }
+}
+
+fn Grammar.piece(edit self) -> List<Text> {
+  var meter = @meter(), bars = List<Text>()
+  while @next() is some(word) {
+    if word == :time {
+      meter = @meter()
+    } else if not @accept(:line) {
+      mark = if @accept(:pickup) or @accept(:partial) { word.spelling } else { "" }
+      var places = List<Int>()
+      @items(edit places)
+      bars.push("{meter} {mark} {places}")
+    }
+  }
+
+  if bars.is_empty() or @is_tied { fail Refused {} }
+  bars
+}
+
+// Each word gets a line to itself, so a token's line gives its position.
+fn compare(words: [Word]) {
+  var grammar = Grammar { words: copy words }
+  expected = grammar.piece() catch _ { List<Text>() }
+
+  source = Source(words.map(word => Text(word.spelling)).join("\n"))
+  bars = parser.parse(source.tokens()) catch _ { [] }
+  described = bars.map(bar => {
+    beats = bar.meter.beats.map(beat => "{beat}").join(" + ")
+    places = bar.notes.map(note => note.token.line - 1)
+    "{bar.meter.name} = {beats} {bar.mark?.name else ""} {places}"
+  })
+
+  expect described == expected
+
+  // Whatever the mistake is, it can be shown.
+  for problem in report.check(source).problems {
+    expect source.describe("piece", problem).lines().size == 3
+  }
+}
+
+fn words_of(text: Str) -> List<Word> {
+  text.words().map(spelling => {
+    Word.all.first_where(word => word.spelling == spelling) else panic("that isn't a word")
+  })
+}
+
+const sample = "time 1/2 = 1/4 + 1/4 pickup 1/4 ~ | 3:2 ( 1/4 3:2 ( r1/4 1/2 ~ ) ) 1/4 | | "
+  + "time 1/4 = 1/4 partial 3:2 ( 1/4 ) ~ | 1/4 r1/4"
+
+type Slip = remove | insert(Word) | replace(Word)
+
+fn with_slip(take words: List<Word>, at: Int, slip: Slip) -> List<Word> {
+  if slip is :remove | :replace(_) and at < words.size { words.remove(at) }
+  if slip is :insert(word) | :replace(word) { words.insert(at, word) }
+  words
+}
+
+test "every single slip in a piece is judged as the grammar says" {
+  words = words_of(sample)
+  expect parser.parse(Source(sample).tokens()).size == 4
+  for at in 0..=words.size {
+    compare(words[..at])
+    compare(with_slip(words, at, :remove))
+    for word in Word.all {
+      compare(with_slip(words, at, :insert(word)))
+      compare(with_slip(words, at, :replace(word)))
+    }
+  }
+}
+
+test "several slips are judged as the grammar says" (slips: List<(u8, Slip)>) {
+  var words = words_of(sample)
+  for (place, slip) in slips {
+    words = with_slip(words, Int(place) % (words.size + 1), slip)
+    compare(words)
+  }
+}
+
+test "every three words are judged as the grammar says, inside a tuplet or not" {
+  (before, after) = each(("", ""), ("3:2 ( 1/4", "1/4"))
+  head = words_of("time 1/2 = 1/2 {before}")
+  for a in Word.all {
+    for b in Word.all {
+      for c in Word.all { compare(head + [a, b, c] + words_of(after)) }
+    }
+  }
+}
