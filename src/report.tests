@@ -1,3 +1,5 @@
+import big { Nat }
+
 const two_four = "time 2/4 = 1/4 + 1/4\n"
 const three_four = "time 3/4 = 1/4 + 1/4 + 1/4\n"
 
@@ -75,6 +77,24 @@ test "triplets fill a bar exactly, however deeply they nest" {
   depth = 200
   report = check(Source(two_four + "3:2(1/4 ".repeat(depth) + "1/4 1/4" + ")".repeat(depth)))
   expect report.problems == []
+}
+
+type Parts = u64 where it >= 2
+
+// The claims say nothing if the library's gcd is wrong, since the program then stops.
+test "a bar is judged exactly when its numbers are many words long" (splits: List<Parts>) {
+  // Each split leaves one of its parts for the next.
+  var notes = "", denominator = Nat.from_u64(1)
+  for parts in splits {
+    denominator = denominator.mul(Nat.from_u64(parts))
+    notes.add("{parts - 1}/{denominator} ")
+  }
+
+  bar = "time 1/1 = 1/1 {notes}"
+  last = "1/{denominator}"
+  expect check(Source("{bar} {last}")).problems == []
+  expect check(Source("{bar} 2/{denominator}")).problems.map(problem => problem.message)
+    == ["bar 1 is overfull: this note exceeds 1/1 by {last}"]
 }
 
 test "a pickup is beamed from the end of its bar, and a partial bar from the start" {
