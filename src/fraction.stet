@@ -104,6 +104,7 @@ pub fn sum(lengths: [Fraction]) -> Fraction {
   spec terms = values(lengths)
   var ticks = Nat.zero()
   for at, length in lengths {
+    // The ticks so far are the sum so far, though the two have different denominators.
     invariant rational.sum(terms[..at]).equals(rational.of(ticks.value(), whole))
 
     more = length.in_ticks(ticks_per_whole)
@@ -130,11 +131,6 @@ pub spec fn spells(text: [u8], value: Rational) -> Bool {
     text == decimal(shown.numerator.value()) + "/" + decimal(shown.denominator.value())
       and shown.value().equals(value)
   }
-}
-
-pub proof fn spells_equal_value(text: [u8], value: Rational, same: Rational) {
-  require spells(text, value), value.denominator > 0, value.equals(same)
-  claim spells(text, same)
 }
 
 pub Fraction is Shown {

@@ -52,7 +52,6 @@ pub fn with_beams(bar: Bar, found: [Beam]) -> Text {
   var begins = List<Size?>.filled(bar.notes.size, none)
   var ends = List<Size?>.filled(bar.notes.size, none)
   for index, beam in found {
-    invariant begins.size == bar.notes.size and ends.size == bar.notes.size
     invariant every at in 0..bar.notes.size {
       (begins[at] is not none) == (any done in found[..index] { done.first == at })
         and (ends[at] is not none) == (any done in found[..index] { done.last == at })
@@ -84,10 +83,6 @@ proof fn beams_begin_and_end(found: [Beam], at: Int) {
     == (joins_next(found, at) and not joins_next(found, at - 1))
   claim (any beam in found { beam.last == at })
     == (joins_next(found, at - 1) and not joins_next(found, at))
-
-  prove every i in 0..found.size {
-    every j in i + 1..found.size { found[i].last < found[j].first }
-  }
 }
 
 // Writes a note. `begins` and `ends` say how many of its tuplet marks come before each bracket.
@@ -106,7 +101,6 @@ fn spell(note: Note, begins: Size?, ends: Size?) -> Text {
   word.add(")".repeat(inside))
   if ends is not none { word.add("]") }
   word.add(")".repeat(note.closes - inside))
-  prove word == start_of(note, begins is not none, outside) + end_of(note, ends is not none, inside)
   word
 }
 

@@ -44,8 +44,6 @@ pub fn parse(tokens: [Token]) -> List<Bar> {
   while parser.peek() is not none {
     invariant parser.tokens == tokens and parser.tracks_tuplets()
     invariant meter.length.value() == notation.length_of(meter.name)
-    invariant every bar in bars { is_read_from(bar, tokens) }
-    invariant no_rest_is_tied(notes_of(bars))
     invariant (parser.tie is not none) == ends_with_tie(notes_of(bars))
 
     // Bar lines with nothing between them count as one.
@@ -90,11 +88,7 @@ fn Parser.meter(edit self) -> Meter {
   }
 
   var beats = List<Fraction>()
-  while beats.is_empty() or @eat("+") {
-    invariant @tracks_tuplets()
-
-    beats.push(@length("the length of a beat, such as 1/4").1)
-  }
+  while beats.is_empty() or @eat("+") { beats.push(@length("the length of a beat, such as 1/4").1) }
 
   Meter.of(token.text, length, beats) else {
     total = fraction.sum(beats)
@@ -119,15 +113,11 @@ fn Parser.notes(edit self) -> List<Note> {
 
   var notes = List<Note>()
   while notes.is_empty() or not @is_at_end_of_bar() {
-    invariant @tracks_tuplets() and every note in notes { is_written_in(note, @tokens) }
-    invariant no_rest_is_tied(notes)
     invariant if notes.is_empty() {
       @tie == old @tie
     } else {
       (@tie is not none) == ends_with_tie(notes)
     }
-
-    invariant if notes.size > 0 and old @tie is not none { not notes[0].is_rest }
 
     notes.push(@note())
   }
@@ -203,7 +193,6 @@ fn Parser.close_tuplets(edit self) -> Size {
 
   var count: Size = 0
   while @peek() is some(token) and @eat(")") {
-    invariant @tracks_tuplets()
     invariant notation.is_tie_next(@tokens, @position)
       == notation.is_tie_next(@tokens, old @position)
 

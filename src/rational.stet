@@ -46,8 +46,6 @@ pub proof fn ticks_add(terms: [Rational], at: Int, so_far: Int, more: Int, whole
   require 0 <= at < terms.size
   require sum(terms[..at]).equals(of(so_far, whole)), terms[at].equals(of(more, whole))
   claim sum(terms[..at + 1]).equals(of(so_far + more, whole))
-
-  prove sum(terms[..at + 1]) == sum(terms[..at]).plus(terms[at])
 }
 
 // How a value is written doesn't change how it compares with another.

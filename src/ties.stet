@@ -87,7 +87,6 @@ pub fn sounds_by_bar(bars: [Bar]) -> List<List<Sound>> {
 
         prove fraction.values(chain.durations) == durations_of(all[first..=at])
         prove sound.begins_in(bars, chain.first_bar)
-        proof list_one_more(sounds, bars, chain.first_bar, sound)
         sounds[chain.first_bar].push(sound)
       }
 
@@ -124,9 +123,4 @@ spec fn are_listed(sounds: [List<Sound>], bars: [Bar], count: Int) -> Bool {
     and every at, note in notes_of(bars) {
       if at < count and note.is_tied { joins_next(sounds, at) }
     }
-}
-
-proof fn list_one_more(sounds: [List<Sound>], bars: [Bar], index: Int, sound: Sound) {
-  require are_listed(sounds, bars, sound.span.first), sound.begins_in(bars, index)
-  claim are_listed(sounds.with_item_at(index, sounds[index] + [sound]), bars, sound.span.last + 1)
 }

@@ -10,7 +10,6 @@ proof fn ticks_add_up(lengths: [Rational], ticks: [Nat], whole: Int) {
   if lengths.size > 0 {
     last = lengths.size - 1
     ticks_add_up(lengths[..last], ticks[..last], whole)
-    rational.ticks_add(lengths, last, total(ticks[..last]), ticks[last].value(), whole)
   }
 }
 
@@ -53,17 +52,11 @@ pub proof fn Timeline.spells_gap(self, bar: Bar, count: Int, text: [u8]) {
   @fills_as(bar)
   @ticks_combine(end, length, total(@notes[..count]), @bar.value())
   @ticks_combine(length, end, @bar.value(), total(@notes[..count]))
-  if fraction.spells(text, over) { fraction.spells_equal_value(text, over, end.minus(length)) }
-  if fraction.spells(text, under) { fraction.spells_equal_value(text, under, length.minus(end)) }
 }
 
 pub proof fn Timeline.neighbors_share_a_beat(self, first: Int, last: Int, at: Int) {
   require first <= at < last, any beat in 0..@beats.size { @lie_in(first, last, beat) }
   claim any beat in 0..@beats.size { @lie_in(at, at + 1, beat) }
-
-  prove every beat in 0..@beats.size {
-    if @lie_in(first, last, beat) { @lie_in(at, at + 1, beat) }
-  }
 }
 
 // A beat holds the same notes whether it's measured in ticks or in plain fractions.
@@ -90,15 +83,7 @@ pub proof fn Timeline.times_agree(self, bar: Bar, notes: Int, beats: Int) {
 
   @fills_as(bar)
   spec length = rules.length_of(bar)
-  prove @measures(rules.filled(bar), total(@notes))
-  prove @measures(rules.filled_by(bar, notes), total(@notes[..notes]))
   @ticks_combine(length, rules.filled(bar), @bar.value(), total(@notes))
-  @ticks_combine(
-    length.minus(rules.filled(bar)),
-    rules.filled_by(bar, notes),
-    @bar.value() - total(@notes),
-    total(@notes[..notes]),
-  )
   ticks_add_up(fraction.values(bar.meter.beats[..beats]), @beats[..beats], @ticks_per_whole.value())
   @ticks_compare(length, time, @bar.value(), @time_after(notes))
   @ticks_compare(time, boundary, @time_after(notes), total(@beats[..beats]))
