@@ -24,6 +24,7 @@
 ## Other rules
 - A mistake of syntax, including a bad tie or beats that don't add up, stops the check. Only the
   first is reported, and no bars are listed. Wrongly filled bars are all reported.
+- If the listing can't be written, only that is reported, and not the piece's mistakes.
 - A piece with no bars is a mistake.
 - The excess is that of the blamed note or rest alone. The message counts those that follow it.
 - A short bar is reported at its last note.
