@@ -61,6 +61,21 @@ test "a piece that can't be parsed isn't listed" with scenarios {
   })
 }
 
+test "a bar after a comment is checked, when a line separator ends the comment" with scenarios {
+  with_tool(() => {
+    expect run_command("", input: two_four + "1/2 | # verse\u{2028}1/2 1/8 |") == CommandResult {
+      exit_code: 1,
+      stdout: "bar 1: 1/2\nbar 2 (overfull): 1/2 1/8\n",
+      stderr: """
+        <stdin>:3:5: bar 2 is overfull: this note exceeds 2/4 by 1/8
+          1/2 1/8 |
+              ^^^
+
+        """,
+    }
+  })
+}
+
 test "an empty piece doesn't pass" with scenarios {
   with_tool(() => {
     result = run_command("", input: each("", "\n", "# nothing yet"))
