@@ -16,6 +16,20 @@ test "a comment ends with its line, whatever ends that" {
   expect places("1/4# b | c{newline}\t1/8") == "1:1 1/4, 2:2 1/8"
 }
 
+// These are the characters that Unicode says have to end a line, worked out from their properties
+// so as not to share the code's list: white space that moves the cursor, and isn't a tab.
+fn starts_new_line(char: Char) -> Bool {
+  char.is_space() and char.is_unsafe_to_print() and char != '\t'
+}
+
+test "a comment never hides what's on a later line, or lets out what's on its own" {
+  for code in 0..=0x10ffff {
+    char = Char.of(u32(code)) else continue
+    is_hidden = Source("#{char}1/4").tokens().is_empty()
+    expect (code, is_hidden) == (code, not starts_new_line(char))
+  }
+}
+
 test "a byte order mark and a comment that isn't UTF-8 are skipped" {
   expect places(concat(["\u{feff}1/4 # Faur", [0xe9], "\n|"])) == "1:1 1/4, 2:1 |"
 }
