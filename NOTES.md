@@ -38,4 +38,6 @@
 - A rest can't be tied, and a piece can't end with a tie. A tie may be written on either side of a
   tuplet's `)`, and comes before the bar line that it crosses.
 - A tied sound is listed under the bar that it begins in.
-- Line breaks only end comments. They may be LF, CR LF or CR, and a comment needn't be UTF-8.
+- Line breaks only end comments. They may be LF, CR LF, CR, a vertical tab, U+0085, U+2028 or
+  U+2029. A page break (form feed) ends a comment too, but isn't counted in line numbers.
+- A comment needn't be UTF-8.

@@ -1,14 +1,20 @@
 // Splits the text of a piece into tokens, and points at them in messages.
 import printf
 
-// Lines and columns count from 1. A column counts bytes, and that's the same as characters up to
-// the first mistake, since only a comment may have anything but ASCII.
+// Lines and columns count from 1. A column counts bytes, and that's the same as characters unless a
+// comment or a mistake comes earlier in the line, since only a comment may have anything but ASCII.
 pub data Token { text: Text, line: Int, column: Int }
 
 // A mistake in a piece, and the token that's to blame.
 pub data Problem { at: Token, message: Text }
 
 pub type Source { lines: List<Text> }
+
+// These end a line, as LF does. CR LF comes first so that it counts as one.
+const other_line_breaks: List<Text> = ["\r\n", "\r", "\u{b}", "\u{85}", "\u{2028}", "\u{2029}"]
+
+// This ends a comment but counts as a space, since editors give it no line number of its own.
+const page_break: u8 = '\u{c}'
 
 const spaces = ascii_set(" \t\u{c}")
 const punctuation = ascii_set("|()~=+")
@@ -17,19 +23,25 @@ const word_ends = ascii_set(" \t\u{c}|()~=+#")
 // How many bytes of a long line are shown on each side of a problem.
 const context_bytes = 60
 
-// A comment may be in any encoding, and lines may end with LF, CR LF or CR.
+// A comment may be in any encoding.
 pub fn Source.new(bytes: [u8]) -> Source {
-  text = bytes.utf8_lossy().replace("\r\n", "\n").replace("\r", "\n")
+  var text = bytes.utf8_lossy()
+  for line_break in other_line_breaks { text = text.replace(line_break, "\n") }
   Source { lines: text.lines().map(line => Text(line)) }
 }
 
-// A token is a punctuation mark or a word. A comment runs from # to the end of its line.
+// A token is a punctuation mark or a word. A comment runs from # to a line break or a page break.
 pub fn Source.tokens(self) -> List<Token> {
   var tokens = List<Token>()
   for index, line in @lines {
     var start = line.skip(0, spaces)
-    while start < line.size and line[start] != '#' {
+    while start < line.size {
       rest = line[start..]
+      if rest[0] == '#' {
+        start = line.skip(start + rest.find_or_end(page_break), spaces)
+        continue
+      }
+
       size = if punctuation.has(rest[0]) { 1 } else { rest.find_in(word_ends) else rest.size }
       tokens.push(Token { text: rest[..size], line: index + 1, column: start + 1 })
       start = line.skip(start + size, spaces)

@@ -12,8 +12,16 @@ test "punctuation needs no spaces around it" {
 }
 
 test "a comment ends with its line, whatever ends that" {
-  newline = each("\n", "\r\n", "\r")
+  newline = each("\n", "\r\n", "\r", "\u{b}", "\u{85}", "\u{2028}", "\u{2029}")
   expect places("1/4# b | c{newline}\t1/8") == "1:1 1/4, 2:2 1/8"
+}
+
+test "a page break ends a comment, and adds nothing to the line numbers" {
+  expect places("# a\u{c}1/4 # b\n\u{c}\n1/8") == "1:5 1/4, 3:1 1/8"
+}
+
+test "an ellipsis in Windows-1252 isn't taken for U+0085, and doesn't end a comment" {
+  expect places(concat(["# rit", [0x85], " 1/4\n1/8"])) == "2:1 1/8"
 }
 
 // These are the characters that Unicode says have to end a line, worked out from their properties
