@@ -76,6 +76,20 @@ test "a bar after a comment is checked, when a line separator ends the comment" 
   })
 }
 
+test "a no-break space is named, since it looks like any other" with scenarios {
+  with_tool(() => {
+    expect run_command("", input: two_four + "1/4\u{a0}1/4 |") == CommandResult {
+      exit_code: 1,
+      stderr: """
+        <stdin>:2:4: only a comment may have this character (U+00A0)
+          1/4\u{a0}1/4 |
+             ^
+
+        """,
+    }
+  })
+}
+
 test "an empty piece doesn't pass" with scenarios {
   with_tool(() => {
     result = run_command("", input: each("", "\n", "# nothing yet"))
