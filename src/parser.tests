@@ -84,6 +84,28 @@ test "a length is two numbers above zero" {
     == "2:5: expected a note such as 1/8, or a rest such as r1/8, but found \"{word}\""
 }
 
+// Puts a character at each place in a piece that's otherwise right.
+fn expect_named_anywhere(char: Char) {
+  piece = "time 2/4 = 1/4 + 1/4 pickup 3:2(r1/8 1/8.~ 1/16) | 1/2"
+  code = Int(char).hex(4).upper_ascii()
+  for at in 1..=piece.size {
+    expect mistake("{piece[..at]}{char}{piece[at..]}")
+      == "1:{at + 1}: only a comment may have this character (U+{code})"
+  }
+}
+
+test "a character that can't be seen, or looks like another, is named where it stands" {
+  for char in "\u{0}\u{7f}\u{a0}\u{ad}\u{200b}\u{2044}\u{feff}\u{ff0b}".chars {
+    expect_named_anywhere(char)
+  }
+}
+
+test "any character outside ASCII is named, unless it ends a line" (char: Char) {
+  if Int(char) > 0x7f and char is not '\u{85}' | '\u{2028}' | '\u{2029}' {
+    expect_named_anywhere(char)
+  }
+}
+
 test "each dot adds half as much as the one before" {
   expect lengths("1/4. 1/4.. r1/4... 3/8.") == "3/8 7/16 15/32 9/16"
 }
