@@ -40,4 +40,6 @@
 - A tied sound is listed under the bar that it begins in.
 - Line breaks only end comments. They may be LF, CR LF, CR, a vertical tab, U+0085, U+2028 or
   U+2029. A page break (form feed) ends a comment too, but isn't counted in line numbers.
-- A comment needn't be UTF-8.
+- A comment needn't be UTF-8. Outside one, a control character or any that isn't ASCII is a mistake,
+  apart from tabs, line and page breaks, and a byte order mark that opens the file. It's reported by
+  its code, ahead of any other mistake. A byte that isn't UTF-8 is shown as U+FFFD.

@@ -35,6 +35,11 @@ pub fn parse(tokens: [Token]) -> List<Bar> {
     no_rest_is_tied(notes_of(result)) and not ends_with_tie(notes_of(result))
   }
 
+  // These come first, since the mistakes that one leads to make no sense if you can't see it.
+  for token in tokens {
+    if stray_character(token) is some(problem) { fail problem }
+  }
+
   var parser = Parser { tokens }, bars = List<Bar>()
   if not parser.eat("time") {
     fail parser.expected("a time signature, such as \"time 2/4 = 1/4 + 1/4\"")
@@ -64,6 +69,17 @@ pub fn parse(tokens: [Token]) -> List<Bar> {
 
   if bars.is_empty() { fail parser.expected("a bar of notes") }
   bars
+}
+
+// Finds a character that isn't printable ASCII. It may be invisible or look like another, so it's
+// named by its code.
+fn stray_character(token: Token) -> Problem? {
+  offset = try token.text.bytes.find_where(byte => byte is not '!'..='~')
+  (char, _) = token.text.decode_char(offset) else panic("a character starts after ASCII")
+  Problem {
+    at: Token { text: "{char}", line: token.line, column: token.column + offset },
+    message: "only a comment may have this character (U+{Int(char).hex(4).upper_ascii()})",
+  }
 }
 
 // As in print, a pickup that opens the piece comes before bar 1.

@@ -64,22 +64,8 @@ test "a change of time or a mark can't come within a bar" {
 }
 
 test "a length is two numbers above zero" {
-  word = each(
-    "4",
-    "1/0",
-    "0/4",
-    "-1/4",
-    "1/",
-    "/4",
-    "1/4/2",
-    "r",
-    "rr1/4",
-    "½",
-    "=",
-    ".",
-    "1./4",
-    "1/4.5",
-  )
+  word =
+    each("4", "1/0", "0/4", "-1/4", "1/", "/4", "1/4/2", "r", "rr1/4", "=", ".", "1./4", "1/4.5")
   expect mistake(two_four + "1/4 {word}")
     == "2:5: expected a note such as 1/8, or a rest such as r1/8, but found \"{word}\""
 }
@@ -95,7 +81,7 @@ fn expect_named_anywhere(char: Char) {
 }
 
 test "a character that can't be seen, or looks like another, is named where it stands" {
-  for char in "\u{0}\u{7f}\u{a0}\u{ad}\u{200b}\u{2044}\u{feff}\u{ff0b}".chars {
+  for char in "\u{0}\u{7f}\u{a0}\u{ad}½\u{200b}\u{2044}\u{feff}\u{ff0b}".chars {
     expect_named_anywhere(char)
   }
 }
