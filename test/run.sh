@@ -46,4 +46,8 @@ if [ -w /dev/full ]; then
   code=0
   "$PROGRAM" deep-tuplets > /dev/full 2> err || code=$?
   [ "$code" = 3 ] || { echo "expected exit code 3 for lost output, but got $code"; exit 1; }
+
+  code=0
+  "$PROGRAM" --help > /dev/full 2> err || code=$?
+  [ "$code" = 3 ] || { echo "expected exit code 3 for lost help, but got $code"; exit 1; }
 fi
