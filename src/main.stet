@@ -30,6 +30,14 @@ fn main() -> u8 {
       == if any cli.read<Options>(_, _, _, _, _) failed e { e.reason is :help } { 0 } else { 2 }
   }
 
+  // These claims are about what main returns, so nothing else may end the program. cli.read
+  // would, if it printed the help.
+  claim never uses Exit except [cli.read]
+  claim before cli.read<Options>(_, _, _, _, prints_help) { not prints_help }
+
+  // The runtime turns 0 into 101 if output was lost, so main has to have seen that none was.
+  claim if result == 0 { io.with_stdout returned _ }
+
   // What's printed is the piece's own report, and all of it.
   claim every io.Reader.read_all(_, _) returned bytes {
     result == 3 or io.printed() == report.check(Source(bytes)).listing.bytes
