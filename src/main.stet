@@ -24,10 +24,13 @@ fn main() -> u8 {
       == if io.with_stdout failed _ { 3 } else if report.is_right(Source(bytes)) { 0 } else { 1 }
   }
 
-  // If no piece was read, the code is 0 only for a request for help.
+  // If no piece was read, the code is 0 only for help that was asked for and written.
   claim if not io.Reader.read_all returned _ {
-    result
-      == if any cli.read<Options>(_, _, _, _, _) failed e { e.reason is :help } { 0 } else { 2 }
+    if any cli.read<Options>(_, _, _, _, _) failed e { e.reason is :help } {
+      result == if io.with_stdout failed _ { 3 } else { 0 }
+    } else {
+      result == 2
+    }
   }
 
   // These claims are about what main returns, so nothing else may end the program. cli.read
@@ -52,7 +55,15 @@ fn main() -> u8 {
   claim if result == 1 { print_problems.calls.size == 1 }
   claim never uses io.print_error except [print_problems]
 
-  options = cli.read<Options>("rhythm") catch e { return cli.report(e) }
+  options = cli.read<Options>("rhythm", prints_help: false) catch e {
+    if e.reason is not :help { return cli.report(e) }
+    io.with_stdout(add => for line in e.help { add("{line}\n") }) catch lost {
+      return report_lost_output(lost)
+    }
+
+    return 0
+  }
+
   file = options.file?.file()
   bytes = io.reader_or_stdin(file?.path()).read_all() catch e {
     return io.report(exit_unreadable, "rhythm: {e}")
@@ -60,13 +71,15 @@ fn main() -> u8 {
 
   source = Source(bytes)
   checked = report.check(source)
-  io.with_stdout(add => add(checked.listing)) catch e {
-    return io.report(exit_output_lost, "rhythm: the output is incomplete: {e}")
-  }
+  io.with_stdout(add => add(checked.listing)) catch e { return report_lost_output(e) }
 
   name: Text = if file is some(named) { named.text() } else { "<stdin>" }
   print_problems(source, name, checked.problems)
   if checked.problems.is_empty() { 0 } else { exit_mistakes }
+}
+
+fn report_lost_output(error: io.Error) -> u8 {
+  io.report(exit_output_lost, "rhythm: the output is incomplete: {error}")
 }
 
 fn print_problems(source: Source, name: Str, problems: [Problem]) {
