@@ -33,6 +33,11 @@ fn main() -> u8 {
     }
   }
 
+  // It only gives up on a command line that's wrong, or on input that it tried and failed to read.
+  claim if result == 2 {
+    cli.read<Options> failed _ or io.reader_or_stdin failed _ or io.Reader.read_all failed _
+  }
+
   // These claims are about what main returns, so nothing else may end the program. cli.read
   // would, if it printed the help.
   claim never uses Exit except [cli.read]
