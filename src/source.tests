@@ -11,6 +11,18 @@ test "punctuation needs no spaces around it" {
   expect places("3:2(1/8.~r1/4)|") == "1:1 3:2, 1:4 (, 1:5 1/8., 1:9 ~, 1:10 r1/4, 1:14 ), 1:15 |"
 }
 
+test "any two tokens are told apart, and only two words need a space between them" {
+  words: List<Text> = ["time", "r1/8.", "3:2"]
+  marks: List<Text> = ["|", "(", ")", "~", "=", "+"]
+  gap = each("", " ", "\t", "\u{c}", " \t ")
+  for first in words + marks {
+    for second in words + marks {
+      if gap == "" and words.has(first) and words.has(second) { continue }
+      expect places(first + gap + second) == "1:1 {first}, 1:{first.size + gap.size + 1} {second}"
+    }
+  }
+}
+
 test "a comment ends with its line, whatever ends that" {
   newline = each("\n", "\r\n", "\r", "\u{b}", "\u{85}", "\u{2028}", "\u{2029}")
   expect places("1/4# b | c{newline}\t1/8") == "1:1 1/4, 2:2 1/8"
