@@ -6,8 +6,17 @@
   would also be a fair reading, but that beam would cover time on both sides of the boundary.
 - **Is one short note by itself a beam group?** Here it isn't, since it's engraved with a flag.
 - **Must a tuplet's contents match its number?** Here they needn't. `3:2` is a ratio, so it suits
-  a quarter and an eighth as well as three eighths. A note that's missing from a tuplet shows up as
-  a short bar.
+  a quarter and an eighth as well as three eighths. A note that's missing from a tuplet usually
+  shows up as a short bar, but `pickup 3:2(1/8 1/8)` passes, and so does
+  `3:2(1/8 1/8) 3:2(1/8 1/8 1/8 1/8)` in 2/4.
+- **Should a time signature have to end on its own line?** Here it needn't, so one that's left
+  unfinished takes the next note as a beat. `time 3/4 = 1/4 + 1/4 +` with `1/4 1/4 1/4 1/4 |` on the
+  next line passes as three notes. Refusing that would also refuse a signature that's wrapped.
+- **Should `pickup` and `partial` only be allowed where print has them?** Here any bar may be
+  marked, and is then never reported as short. The last bar needn't make up what the pickup lacks.
+- **Should mistakes still be reported when the listing's reader leaves?** Here they aren't, so
+  `rhythm FILE | head` on a long piece shows none of them, and ends with 141.
+- **Should a no-break space count as a space?** Here it's a mistake, and is named by its code.
 
 ## Rules that must always hold
 1. A bar that I filled correctly always passes, however fine its dots and tuplets are, and one that
@@ -25,12 +34,14 @@
 - A mistake of syntax, including a bad tie or beats that don't add up, stops the check. Only the
   first is reported, and no bars are listed. Wrongly filled bars are all reported.
 - If the listing can't be written, only that is reported, and not the piece's mistakes.
+- If the mistakes can't be written to standard error, the exit code is still 1.
 - A piece with no bars is a mistake.
 - The excess is that of the blamed note or rest alone. The message counts those that follow it.
 - A short bar is reported at its last note.
 - A faulty bar is still beamed, from its first beat. Notes past the bar line aren't beamed.
 - A `pickup` or `partial` bar may come anywhere and may be full, but not overfull or empty. They
   needn't add up to a bar between them. `time` comes before the mark.
+- A `time` that no bar follows is allowed, and has no effect.
 - A pickup that opens the piece is bar 0. Every other bar takes the next number, marked or not.
 - Bar lines with nothing between them count as one, so a silent bar needs a rest.
 - A length is any fraction above zero, even one such as 1/5 that has no note shape. Rests, beats and
@@ -40,6 +51,7 @@
 - A tied sound is listed under the bar that it begins in.
 - Line breaks only end comments. They may be LF, CR LF, CR, a vertical tab, U+0085, U+2028 or
   U+2029. A page break (form feed) ends a comment too, but isn't counted in line numbers.
+  Columns count bytes.
 - A comment needn't be UTF-8. Outside one, a control character or any that isn't ASCII is a mistake,
   apart from tabs, line and page breaks, and a byte order mark that opens the file. It's reported by
   its code, ahead of any other mistake. A byte that isn't UTF-8 is shown as U+FFFD.
