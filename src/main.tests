@@ -90,6 +90,20 @@ test "a no-break space is named, since it looks like any other" with scenarios {
   })
 }
 
+test "an unfinished time signature doesn't take a note from the next line" with scenarios {
+  with_tool(() => {
+    expect run_command("", input: "time 3/4 = 1/4 + 1/4 +\n1/4 1/4 1/4 1/4 |\n") == CommandResult {
+      exit_code: 1,
+      stderr: """
+        <stdin>:1:23: expected the length of a beat, such as 1/4, but the line ends here
+          time 3/4 = 1/4 + 1/4 +
+                                ^
+
+        """,
+    }
+  })
+}
+
 test "an empty piece doesn't pass" with scenarios {
   with_tool(() => {
     result = run_command("", input: each("", "\n", "# nothing yet"))
