@@ -1,6 +1,6 @@
 // Compares the parser with the grammar in README.md, on pieces that are right or nearly right. The
-// parser's claims are about what it accepts, so they'd all hold if it refused everything, lost a
-// note or put one in the wrong bar.
+// parser's claims are about what it accepts, so they'd all hold if it refused everything or put a
+// note in the wrong bar.
 import ./parser
 import ./report
 import ./source { Source }
@@ -19,20 +19,35 @@ table Word | spelling: Str | quarters: Int = 0 {
   time     | "time"
   equals   | "="
   plus     | "+"
+  newline  | "\n"
 }
+
+const word_width = 8  // This has room for any word and a space.
 
 data Refused {}
 
 // A reader by recursive descent. It describes each bar by its meter, its mark and the positions of
 // its notes.
-type Grammar { words: List<Word>, at: Int = 0, last_note: Word? = none, is_tied: Bool = false }
+type Grammar {
+  words: List<Word>,
+  at: Int = 0,
+  last_note: Word? = none,
+  is_tied: Bool = false,
+  is_in_meter: Bool = false,
+}
 
 fn Grammar.next(self) -> Word? { @words.get(@at) }
 
 fn Grammar.accept(edit self, word: Word) -> Bool {
   if @next() != word { return false }
   @at += 1
+  @skip_newlines()
   true
+}
+
+// A line break counts as a space, except within a time signature.
+fn Grammar.skip_newlines(edit self) {
+  while not @is_in_meter and @next() == :newline { @at += 1 }
 }
 
 fn Grammar.need(edit self, word: Word) {
@@ -46,12 +61,15 @@ fn Grammar.length(edit self) -> Word {
 }
 
 fn Grammar.meter(edit self) -> Text {
+  @is_in_meter = true
   @need(:time)
   length = @length()
   @need(:equals)
   var beats: List<Word> = [@length()]
   while @accept(:plus) { beats.push(@length()) }
   if beats.sum(beat => beat.quarters) != length.quarters { fail Refused {} }
+  @is_in_meter = false
+  @skip_newlines()
   "{length.spelling} = {beats.map(beat => Text(beat.spelling)).join(" + ")}"
 }
 
@@ -74,6 +92,7 @@ fn Grammar.items(edit self, edit places: List<Int>) {
 }
 
 fn Grammar.piece(edit self) -> List<Text> {
+  @skip_newlines()
   var meter = @meter(), bars = List<Text>()
   while @next() is some(word) {
     if word == :time {
@@ -90,20 +109,30 @@ fn Grammar.piece(edit self) -> List<Text> {
   bars
 }
 
-// Each word gets a line to itself, so a token's line gives its position.
-fn compare(words: [Word]) {
+// Returns no bars if the piece is refused.
+fn bars_by_grammar(words: [Word]) -> List<Text> {
   var grammar = Grammar { words: copy words }
-  expected = grammar.piece() catch _ { List<Text>() }
+  grammar.piece() catch _ { [] }
+}
 
-  source = Source(words.map(word => Text(word.spelling)).join("\n"))
+fn compare(words: [Word]) {
+  // Each word is indented by its position, so that's what a token's column gives.
+  var text = "", width = 0
+  for at, word in words {
+    indent = at * word_width - width
+    text.add(" ".repeat(indent) + word.spelling)
+    width = if word == :newline { 0 } else { width + indent + word.spelling.size }
+  }
+
+  source = Source(text)
   bars = parser.parse(source.tokens()) catch _ { [] }
   described = bars.map(bar => {
     beats = bar.meter.beats.map(beat => "{beat}").join(" + ")
-    places = bar.notes.map(note => note.token.line - 1)
+    places = bar.notes.map(note => note.token.column / word_width)
     "{bar.meter.name} = {beats} {bar.mark?.name else ""} {places}"
   })
 
-  expect described == expected
+  expect described == bars_by_grammar(words)
 
   // Whatever the mistake is, it can be shown.
   for problem in report.check(source).problems {
@@ -112,7 +141,7 @@ fn compare(words: [Word]) {
 }
 
 fn words_of(text: Str) -> List<Word> {
-  text.words().map(spelling => {
+  text.split(' ').filter(part => not part.is_empty()).map(spelling => {
     Word.all.first_where(word => word.spelling == spelling) else panic("that isn't a word")
   })
 }
@@ -128,9 +157,14 @@ fn with_slip(take words: List<Word>, at: Int, slip: Slip) -> List<Word> {
   words
 }
 
+// Here a signature that loses a word at the end of its line has a note to take in its place.
+const sample_in_lines = "time 1/2 = 1/4 + 1/4 \n 1/4 1/4 | \n time 1/2 = 1/2 \n \n 1/2 \n ~ | "
+  + "partial \n 3:2 \n ( 1/4 \n ) | time 1/4 = 1/4 \n 1/4 | 1/4"
+
 test "every single slip in a piece is judged as the grammar says" {
-  words = words_of(sample)
-  expect parser.parse(Source(sample).tokens()).size == 4
+  (piece, bar_count) = each((sample, 4), (sample_in_lines, 5))
+  words = words_of(piece)
+  expect parser.parse(Source(piece).tokens()).size == bar_count
   for at in 0..=words.size {
     compare(words[..at])
     compare(with_slip(words, at, :remove))
@@ -138,6 +172,18 @@ test "every single slip in a piece is judged as the grammar says" {
       compare(with_slip(words, at, :insert(word)))
       compare(with_slip(words, at, :replace(word)))
     }
+  }
+}
+
+test "a piece is judged as the grammar says, wherever its lines end" (places: List<u8>) {
+  var words = words_of(sample)
+  for place in places {
+    at = Int(place) % (words.size + 1)
+    broken = with_slip(words, at, :insert(:newline))
+    compare(broken)
+
+    // A break that's allowed is kept, so that the piece comes to have many lines.
+    if not bars_by_grammar(broken).is_empty() { words = broken }
   }
 }
 

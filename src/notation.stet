@@ -26,6 +26,22 @@ pub spec fn is_written_in(note: Note, tokens: [Token]) -> Bool {
   any at in 0..tokens.size { is_written_at(note, tokens, at) }
 }
 
+// Says whether the word "time" comes before this position, on the same line.
+pub spec fn follows_time_on_its_line(tokens: [Token], at: Int) -> Bool {
+  0 <= at < tokens.size and any start in 0..at {
+    tokens[start].text == "time" and tokens[start].line == tokens[at].line
+  }
+}
+
+// Each length up to `end` is one of these notes, unless it could be part of a time signature.
+pub spec fn none_is_lost(notes: [Note], tokens: [Token], start: Int, end: Int) -> Bool {
+  every at, token in tokens {
+    if start <= at < end and token.text.has('/') {
+      follows_time_on_its_line(tokens, at) or any note in notes { note.token == token }
+    }
+  }
+}
+
 // Says whether a tie comes at this position, or right after the tuplets that end there.
 pub spec fn is_tie_next(tokens: [Token], at: Int) -> Bool {
   decreases tokens.size - at

@@ -2,7 +2,7 @@
 import big { Nat }
 import system
 import ./fraction { Fraction }
-import ./notation { is_read_from, is_written_in, tuplets_around }
+import ./notation { is_read_from, is_written_in, none_is_lost, tuplets_around }
 import ./piece { Bar, Mark, Meter, Note, ends_with_tie, no_rest_is_tied, notes_of }
 import ./rational
 import ./source { Problem, Token }
@@ -34,6 +34,9 @@ pub fn parse(tokens: [Token]) -> List<Bar> {
   claim if succeeds {
     no_rest_is_tied(notes_of(result)) and not ends_with_tie(notes_of(result))
   }
+
+  // No note or rest is lost, unless it follows "time" on the same line.
+  claim if succeeds { none_is_lost(notes_of(result), tokens, 0, tokens.size) }
 
   // These come first, since the mistakes that one leads to make no sense if you can't see it.
   for token in tokens {
@@ -95,8 +98,14 @@ fn Parser.mark(edit self) -> Mark? {
 // Reads what follows the word "time", as in "7/8 = 2/8 + 2/8 + 3/8".
 fn Parser.meter(edit self) -> Meter {
   proved require @tracks_tuplets()
+  proved require @position > 0 and @tokens[@position - 1].text == "time"
   claim if succeeds { @tracks_tuplets() }
   claim if succeeds { result.length.value() == notation.length_of(result.name) }
+
+  // It takes nothing from a later line.
+  claim if succeeds {
+    every at in old @position..@position { @tokens[at].line == @tokens[old @position - 1].line }
+  }
 
   (token, length) = @length("the length of a bar, such as 3/4")
   if not @eat("=") {
