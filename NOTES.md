@@ -9,9 +9,6 @@
   a quarter and an eighth as well as three eighths. A note that's missing from a tuplet usually
   shows up as a short bar, but `pickup 3:2(1/8 1/8)` passes, and so does
   `3:2(1/8 1/8) 3:2(1/8 1/8 1/8 1/8)` in 2/4.
-- **Should a time signature have to end on its own line?** Here it needn't, so one that's left
-  unfinished takes the next note as a beat. `time 3/4 = 1/4 + 1/4 +` with `1/4 1/4 1/4 1/4 |` on the
-  next line passes as three notes. Refusing that would also refuse a signature that's wrapped.
 - **Should `pickup` and `partial` only be allowed where print has them?** Here any bar may be
   marked, and is then never reported as short. The last bar needn't make up what the pickup lacks.
 - **Should mistakes still be reported when the listing's reader leaves?** Here they aren't, so
@@ -29,6 +26,7 @@
 5. A dot adds half the value, and each further dot adds half the previous addition.
 6. A tuplet scales everything in it, including other tuplets, and nothing outside it.
 7. A tie joins two notes into one sound that lasts as long as both, and never joins a rest.
+8. A time signature never takes anything from a later line.
 
 ## Other rules
 - A mistake of syntax, including a bad tie or beats that don't add up, stops the check. Only the
@@ -49,9 +47,13 @@
 - A rest can't be tied, and a piece can't end with a tie. A tie may be written on either side of a
   tuplet's `)`, and comes before the bar line that it crosses.
 - A tied sound is listed under the bar that it begins in.
-- Line breaks only end comments. They may be LF, CR LF, CR, a vertical tab, U+0085, U+2028 or
-  U+2029. A page break (form feed) ends a comment too, but isn't counted in line numbers.
-  Columns count bytes.
+- A signature whose line ends right after `time`, the bar's length, `=` or a `+` is reported just
+  past that word or sign, with what was expected and "but the line ends here". If only spaces and
+  comments are left in the piece, that's "but the piece ends here".
+- A `+` on a later line is no part of a signature, which is judged by the beats on its own line.
+- Line breaks only end comments and time signatures. They may be LF, CR LF, CR, a vertical tab,
+  U+0085, U+2028 or U+2029. A page break (form feed) ends a comment too, but not a signature, and
+  isn't counted in line numbers. Columns count bytes.
 - A comment needn't be UTF-8. Outside one, a control character or any that isn't ASCII is a mistake,
   apart from tabs, line and page breaks, and a byte order mark that opens the file. It's reported by
   its code, ahead of any other mistake. A byte that isn't UTF-8 is shown as U+FFFD.

@@ -104,6 +104,44 @@ test "an unfinished time signature doesn't take a note from the next line" with 
   })
 }
 
+test "no bars are listed if any signature is wrapped or unfinished" with scenarios {
+  (input, start) = each(
+    (
+      "time 2/4 = 1/4 + 1/4\r\n1/4 1/4 |\r\ntime 3/4 =  # one in a bar\r\n\r\n1/2. 1/2. |\r\n",
+      "3:11: expected the length of a beat, such as 1/4, but the line ends here",
+    ),
+    (
+      "time\n2/4 = 1/4 + 1/4\n1/4 1/4 |\n",
+      "1:5: expected the length of a bar, such as 3/4, but the line ends here",
+    ),
+    (
+      "time 3/4 = 1/4 + 1/4 +\n# to be finished\n",
+      "1:23: expected the length of a beat, such as 1/4, but the piece ends here",
+    ),
+  )
+
+  with_tool(() => {
+    result = run_command("", input: input)
+    expect result.exit_code == 1 and result.stdout == ""
+    expect result.stderr.starts_with("<stdin>:{start}\n")
+  })
+}
+
+test "notes may follow a signature on its line, and run on over several" with scenarios {
+  piece = """
+    time 2/4 = 1/4 + 1/4 1/8 1/8
+    3:2(1/8
+    1/8 1/8) | time 3/8 = 3/8 # quicker
+    1/8 1/8 1/8 |
+
+    """
+
+  with_tool(() => {
+    expect run_command("", input: piece)
+      == CommandResult { stdout: "bar 1: [1/8 1/8] 3:2([1/8 1/8 1/8])\nbar 2: [1/8 1/8 1/8]\n" }
+  })
+}
+
 test "an empty piece doesn't pass" with scenarios {
   with_tool(() => {
     result = run_command("", input: each("", "\n", "# nothing yet"))

@@ -33,7 +33,8 @@ pub spec fn follows_time_on_its_line(tokens: [Token], at: Int) -> Bool {
   }
 }
 
-// Each length up to `end` is one of these notes, unless it could be part of a time signature.
+// Each length or rest from `start` to `end` is one of these notes, unless it could be part of a
+// time signature. They're the only tokens that have a slash.
 pub spec fn none_is_lost(notes: [Note], tokens: [Token], start: Int, end: Int) -> Bool {
   every at, token in tokens {
     if start <= at < end and token.text.has('/') {

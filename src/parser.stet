@@ -53,6 +53,7 @@ pub fn parse(tokens: [Token]) -> List<Bar> {
     invariant parser.tokens == tokens and parser.tracks_tuplets()
     invariant meter.length.value() == notation.length_of(meter.name)
     invariant (parser.tie is not none) == ends_with_tie(notes_of(bars))
+    invariant none_is_lost(notes_of(bars), tokens, 0, parser.position)
 
     // Bar lines with nothing between them count as one.
     if parser.eat("|") { continue }
@@ -95,7 +96,8 @@ fn Parser.mark(edit self) -> Mark? {
   if @eat("pickup") { :pickup } else if @eat("partial") { :partial } else { none }
 }
 
-// Reads what follows the word "time", as in "7/8 = 2/8 + 2/8 + 3/8".
+// Reads what follows the word "time", as in "7/8 = 2/8 + 2/8 + 3/8". It all has to be on that line,
+// or one that's unfinished would take the next line's first note as a beat.
 fn Parser.meter(edit self) -> Meter {
   proved require @tracks_tuplets()
   proved require @position > 0 and @tokens[@position - 1].text == "time"
@@ -108,12 +110,14 @@ fn Parser.meter(edit self) -> Meter {
   }
 
   (token, length) = @length("the length of a bar, such as 3/4")
-  if not @eat("=") {
-    fail @expected("\"=\" and the bar's beats, such as \"= 1/4 + 1/4\"")
-  }
+  wanted = "\"=\" and the bar's beats, such as \"= 1/4 + 1/4\""
+  @stay_on_line(wanted)
+  if not @eat("=") { fail @expected(wanted) }
 
   var beats = List<Fraction>()
-  while beats.is_empty() or @eat("+") { beats.push(@length("the length of a beat, such as 1/4").1) }
+  while beats.is_empty() or (not @is_at_new_line() and @eat("+")) {
+    beats.push(@length("the length of a beat, such as 1/4").1)
+  }
 
   Meter.of(token.text, length, beats) else {
     total = fraction.sum(beats)
@@ -129,6 +133,7 @@ fn Parser.notes(edit self) -> List<Note> {
     every note in result { is_written_in(note, @tokens) }
   }
 
+  claim if succeeds { none_is_lost(result, @tokens, old @position, @position) }
   claim if succeeds { result.size > 0 and no_rest_is_tied(result) }
   claim if succeeds and old @tie is not none { not result[0].is_rest }
   claim if succeeds { (@tie is not none) == ends_with_tie(result) }
@@ -138,6 +143,7 @@ fn Parser.notes(edit self) -> List<Note> {
 
   var notes = List<Note>()
   while notes.is_empty() or not @is_at_end_of_bar() {
+    invariant none_is_lost(notes, @tokens, old @position, @position)
     invariant if notes.is_empty() {
       @tie == old @tie
     } else {
@@ -159,6 +165,7 @@ fn Parser.note(edit self) -> Note {
   proved require @tracks_tuplets()
   claim if succeeds { @tracks_tuplets() }
   claim if succeeds { is_written_in(result, @tokens) }
+  claim if succeeds { none_is_lost([result], @tokens, old @position, @position) }
   claim if succeeds { (@tie is not none) == result.is_tied }
   claim if succeeds and result.is_rest { old @tie is none and not result.is_tied }
 
@@ -195,6 +202,9 @@ fn Parser.note(edit self) -> Note {
 fn Parser.open_tuplets(edit self) -> List<Text> {
   proved require @tracks_tuplets()
   claim if succeeds { @tracks_tuplets() }
+  claim if succeeds {
+    every at in old @position..@position { not @tokens[at].text.has('/') }
+  }
 
   var ratios = List<Text>()
   while @peek() is some(token) and token.text.has(':') {
@@ -215,6 +225,9 @@ fn Parser.close_tuplets(edit self) -> Size {
   proved require @tracks_tuplets()
   claim if succeeds { @tracks_tuplets() }
   claim if succeeds { @is_at("~") == notation.is_tie_next(@tokens, old @position) }
+  claim if succeeds {
+    every at in old @position..@position { @tokens[at].text == ")" }
+  }
 
   var count: Size = 0
   while @peek() is some(token) and @eat(")") {
@@ -230,11 +243,13 @@ fn Parser.close_tuplets(edit self) -> Size {
 
 fn Parser.scale(self) -> Fraction { @tuplets.last()?.scale else Fraction(1, 1) }
 
+// Reads the length of a bar or a beat, without leaving the line.
 fn Parser.length(edit self, wanted: Str) -> (Token, Fraction) {
   proved require @tracks_tuplets()
   claim if succeeds { @tracks_tuplets() }
   claim if succeeds { result.1.value() == notation.length_of(result.0.text) }
 
+  @stay_on_line(wanted)
   token = @peek() else fail @expected(wanted)
   length = parse_length(token.text) else fail @expected(wanted)
   @position += 1
@@ -262,6 +277,7 @@ fn parse_length(text: Str) -> Fraction? {
 // Three notes in the time of two, or "3:2", makes each 2/3 as long.
 fn parse_ratio(text: Str) -> Fraction? {
   claim if result is some(scale) { scale.value() == notation.scale_of(text) }
+  claim if result is not none { not text.has('/') }
 
   (notes, time) = text.cut(':')
   Fraction { numerator: try parse_positive(try time), denominator: try parse_positive(notes) }
@@ -273,6 +289,12 @@ fn parse_positive(digits: Str) -> Nat? {
 }
 
 fn Parser.peek(self) -> Token? { @tokens.get(@position) }
+
+fn Parser.previous(self) -> Token? { @tokens.get(@position - 1) }
+
+fn Parser.is_at_new_line(self) -> Bool {
+  @previous() is some(previous) and @peek() is some(next) and next.line != previous.line
+}
 
 fn Parser.is_at(self, text: Str) -> Bool { @peek() is some(token) and token.text == text }
 
@@ -289,10 +311,19 @@ fn Parser.expected(self, wanted: Str) -> Problem {
     return Problem { at: token, message: "expected {wanted}, but found \"{token.text}\"" }
   }
 
-  end = match @tokens.last() {
+  Problem { at: @end_of_previous(), message: "expected {wanted}, but the piece ends here" }
+}
+
+// Fails if the next token is on a later line. If there's none, it's the piece that ends here.
+fn Parser.stay_on_line(self, wanted: Str) {
+  if @is_at_new_line() {
+    fail Problem { at: @end_of_previous(), message: "expected {wanted}, but the line ends here" }
+  }
+}
+
+fn Parser.end_of_previous(self) -> Token {
+  match @previous() {
     some(last) => Token { text: "", line: last.line, column: last.column + last.text.size }
     none => Token { text: "", line: 1, column: 1 }
   }
-
-  Problem { at: end, message: "expected {wanted}, but the piece ends here" }
 }

@@ -58,6 +58,39 @@ test "a piece needs a meter and a bar" {
   expect mistake(two_four + "|") == "2:2: expected a bar of notes, but the piece ends here"
 }
 
+// Each is a signature that stops short, and what it needs next.
+const unfinished: List<(Text, Text)> = [
+  ("time", "the length of a bar, such as 3/4"),
+  ("time 3/4", "\"=\" and the bar's beats, such as \"= 1/4 + 1/4\""),
+  ("time 3/4 =", "the length of a beat, such as 1/4"),
+  ("time 3/4 = 1/4 +", "the length of a beat, such as 1/4"),
+  ("time 3/4=1/4+1/4+", "the length of a beat, such as 1/4"),
+]
+
+test "an unfinished signature is reported where its line ends, whatever comes after" {
+  newline = each("\n", "\r\n", "\r", "\u{b}", "\u{85}", "\u{2028}", "\u{2029}")
+  (before, line, column) = each(("", 1, 1), ("time 1/2 = 1/2\n1/2 | ", 2, 7))
+  ending = each("", " \t", " # 1/4", "\u{c}", "\n# more to come\n") + newline
+  for (signature, wanted) in unfinished {
+    start = "{line}:{column + signature.size}: expected {wanted}"
+    expect mistake(before + signature + ending) == "{start}, but the piece ends here"
+    for next in ["1/4 1/4 1/4 1/4 |", "3/4 = 3/4 3/4", "= 3/4 3/4", "+ 1/4", "|", "time", "x"] {
+      expect mistake(before + signature + ending + next) == "{start}, but the line ends here"
+    }
+  }
+}
+
+test "a + on a later line is no part of a signature" {
+  expect mistake("time 3/4 = 1/4 + 1/4\n+ 1/4\n1/4 1/4 1/4 |\n")
+    == "1:6: the beats add up to 1/2, but the bar is 3/4"
+  expect mistake(two_four + "+ 1/4 | 1/2")
+    == "2:1: expected a note such as 1/8, or a rest such as r1/8, but found \"+\""
+}
+
+test "a page break doesn't end a signature's line" {
+  expect mistake("time 2/4 = 1/4 + # two\u{c}1/4\n1/2") == "no mistake"
+}
+
 test "a change of time or a mark can't come within a bar" {
   word = each("time", "pickup", "partial")
   expect mistake(two_four + "1/4 {word}") == "2:5: \"{word}\" can only come at the start of a bar"
