@@ -1,19 +1,7 @@
 # Notes
 
 ## Open questions about the spec
-- **Does a short note that lasts over a beat boundary share a beat with its neighbors?** Here it
-  doesn't: a note is only beamed if all of it lies within one beat. Going by where the note starts
-  would also be a fair reading, but that beam would cover time on both sides of the boundary.
-- **Is one short note by itself a beam group?** Here it isn't, since it's engraved with a flag.
-- **Must a tuplet's contents match its number?** Here they needn't. `3:2` is a ratio, so it suits
-  a quarter and an eighth as well as three eighths. A note that's missing from a tuplet usually
-  shows up as a short bar, but `pickup 3:2(1/8 1/8)` passes, and so does
-  `3:2(1/8 1/8) 3:2(1/8 1/8 1/8 1/8)` in 2/4.
-- **Should `pickup` and `partial` only be allowed where print has them?** Here any bar may be
-  marked, and is then never reported as short. The last bar needn't make up what the pickup lacks.
-- **Should mistakes still be reported when the listing's reader leaves?** Here they aren't, so
-  `rhythm FILE | head` on a long piece shows none of them, and ends with 141.
-- **Should a no-break space count as a space?** Here it's a mistake, and is named by its code.
+None.
 
 ## Rules that must always hold
 1. A bar that I filled correctly always passes, however fine its dots and tuplets are, and one that
@@ -37,8 +25,10 @@
 - The excess is that of the blamed note or rest alone. The message counts those that follow it.
 - A short bar is reported at its last note.
 - A faulty bar is still beamed, from its first beat. Notes past the bar line aren't beamed.
-- A `pickup` or `partial` bar may come anywhere and may be full, but not overfull or empty. They
-  needn't add up to a bar between them. `time` comes before the mark.
+- A `pickup` or `partial` bar may come anywhere, since repeats and new sections need them. It may be
+  full, but not overfull or empty. They needn't add up to a bar between them. `time` comes before
+  the mark.
+- A tuplet is a ratio, and its contents aren't counted, so `pickup 3:2(1/8 1/8)` passes.
 - A `time` that no bar follows is allowed, and has no effect.
 - A pickup that opens the piece is bar 0. Every other bar takes the next number, marked or not.
 - Bar lines with nothing between them count as one, so a silent bar needs a rest.
@@ -56,4 +46,5 @@
   isn't counted in line numbers. Columns count bytes.
 - A comment needn't be UTF-8. Outside one, a control character or any that isn't ASCII is a mistake,
   apart from tabs, line and page breaks, and a byte order mark that opens the file. It's reported by
-  its code, ahead of any other mistake. A byte that isn't UTF-8 is shown as U+FFFD.
+  its code, ahead of any other mistake. That includes a no-break space. A byte that isn't UTF-8 is
+  shown as U+FFFD.
