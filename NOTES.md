@@ -15,6 +15,7 @@ None.
 6. A tuplet scales everything in it, including other tuplets, and nothing outside it.
 7. A tie joins two notes into one sound that lasts as long as both, and never joins a rest.
 8. A time signature never takes anything from a later line.
+9. A message names my file exactly as I gave it.
 
 ## Other rules
 - A mistake of syntax, including a bad tie or beats that don't add up, stops the check. Only the

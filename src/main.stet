@@ -57,6 +57,13 @@ fn main() -> u8 {
     }
   }
 
+  // Messages name the file as it was given.
+  claim before print_problems(_, name, _) {
+    any cli.read<Options>(_, _, _, _, _) returned given {
+      if given.file?.file() is some(named) { name == named.text() } else { name == "<stdin>" }
+    }
+  }
+
   claim if result == 1 { print_problems.calls.size == 1 }
   claim never uses io.print_error except [print_problems]
 

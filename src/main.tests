@@ -1,4 +1,5 @@
 // These tests run the real main on a simulated machine.
+import shlex
 import server/scenarios { CommandResult, run_command }
 
 const two_four = "time 2/4 = 1/4 + 1/4\n"
@@ -26,6 +27,27 @@ test "a mistake in a file is reported with the file's name" with scenarios {
 
         """,
     }
+  })
+}
+
+// Checks a file that has an overfull bar, and returns the name that the message gives it.
+fn name_in_message(name: Str) -> Text {
+  result = run_command(shlex.join(["--", name]))
+  expect result.exit_code == 1 and result.stdout == "bar 1 (overfull): 1/4 1/4.\n"
+
+  rest = ":2:5: bar 1 is overfull: this note exceeds 2/4 by 1/8\n  1/4 1/4. |\n      ^^^^\n"
+  expect result.stderr.ends_with(rest)
+  result.stderr.trim_suffix(rest)
+}
+
+test "a message names the file exactly as it was given" with scenarios {
+  part = two_four + "1/4 1/4. |\n"
+  files: List<(Str, [u8])> = [("Parts/Viola II.Rhythm", part), (" Faure\u{301}: \"É\\2\" ", part)]
+  scenarios.run(main, autostart: false, files: files, () => {
+    name =
+      each("Parts/Viola II.Rhythm", "./Parts//../Parts/Viola II.Rhythm", " Faure\u{301}: \"É\\2\" ")
+
+    expect name_in_message(name) == name
   })
 }
 
