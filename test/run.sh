@@ -38,6 +38,15 @@ expect_count 1 err 'one-note-too-many:500002:1: bar 1 is overfull: this note exc
 { piece 5000 '3:2(1/4 '; echo '1/4 1/4'; piece 5000 ')' | tail -n 1; } > deep-tuplets
 expect_exit 0 deep-tuplets
 
+# A name is kept byte for byte, even if it's in Latin-1 or has a right-to-left mark or a tab.
+for spelling in 'Faur\351' 'Viola\342\200\217' 'Viola\tII'; do
+  name=$(printf "$spelling")
+  piece 1 '1/4 1/4. |' > "$name"
+  expect_exit 1 "$name"
+  [ "$(head -n 1 err)" = "$name:2:5: bar 1 is overfull: this note exceeds 2/4 by 1/8" ] ||
+    { printf 'the message changed the name %s\n' "$spelling"; exit 1; }
+done
+
 # A reader that leaves early ends the program as it would any other, and never with 0.
 { code=0; "$PROGRAM" many-bars || code=$?; echo "$code" > code; } | head -n 1 > out
 [ "$(cat code)" = 141 ] || { echo "expected 141 for a closed pipe, but got $(cat code)"; exit 1; }
