@@ -54,9 +54,13 @@ pub fn Source.tokens(self) -> List<Token> {
 // Returns three lines: the place and the message, the line of the piece, and a mark under the
 // token.
 pub fn Source.describe(self, name: Str, problem: Problem) -> Text {
-  // The first line is word for word, unless it has something that a terminal would act on.
-  spec first_line = "{name}:{problem.at.line}:{problem.at.column}: {problem.message}"
-  claim if is_safe_to_print(first_line) { result.bytes.starts_with(first_line + "\n") }
+  // The first line is word for word, unless it has something that a terminal would act on. The name
+  // stays as it is, whatever the message has.
+  spec rest = ":{problem.at.line}:{problem.at.column}: {problem.message}"
+  claim if has_no_control_code(name) {
+    result.bytes.starts_with(name)
+      and if is_safe_to_print(rest) { result.bytes.starts_with(name + rest + "\n") }
+  }
 
   at = problem.at
   line = @lines.get(at.line - 1) else ""  // An empty file has no lines.
@@ -69,6 +73,13 @@ pub fn Source.describe(self, name: Str, problem: Problem) -> Text {
 
   heading = printable("{name}:{at.line}:{at.column}: {problem.message}")
   "{heading}\n  {printable(lead + at.text + trail)}\n  {mark}"
+}
+
+// A tab doesn't count as one.
+spec fn has_no_control_code(text: Str) -> Bool {
+  every char in text.chars {
+    char == '\t' or 0x20 <= Int(char) < 0x7f or Int(char) >= 0xa0
+  }
 }
 
 spec fn is_safe_to_print(text: Str) -> Bool {

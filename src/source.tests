@@ -67,3 +67,14 @@ test "only the middle of a long line is shown" {
 test "a piece can't send control codes to the terminal" {
   expect blame("\u{1b}[2J", 0) == "piece:1:1: wrong\n  \u{fffd}[2J\n  ^^^^"
 }
+
+test "a file's name keeps every character but a control code" {
+  source = Source("x")
+  problem = Problem { at: source.tokens()[0], message: "wrong" }
+  for code in 0..=0x10ffff {
+    char = Char.of(u32(code)) else continue
+    is_control = (code < 0x20 and char != '\t') or 0x7f <= code < 0xa0
+    expect source.describe("a{char}b", problem)
+      == "a{if is_control { '\u{fffd}' } else { char }}b:1:1: wrong\n  x\n  ^"
+  }
+}
