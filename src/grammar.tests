@@ -175,7 +175,10 @@ test "every single slip in a piece is judged as the grammar says" {
   }
 }
 
-test "a piece is judged as the grammar says, wherever its lines end" (places: List<u8>) {
+// This is enough for a break after every word of the sample.
+type Places = List<u8> where it.size <= 64
+
+test "a piece is judged as the grammar says, wherever its lines end" (places: Places) {
   var words = words_of(sample)
   for place in places {
     at = Int(place) % (words.size + 1)
