@@ -1,7 +1,9 @@
 # Notes
 
 ## Open questions about the spec
-None.
+- **Should a control code in a file's name be printed too?** Here it's shown as U+FFFD, against the
+  letter of rule 9, since a terminal would act on an escape, and a line break would split the
+  message. A tab is kept.
 
 ## Rules that must always hold
 1. A bar that I filled correctly always passes, however fine its dots and tuplets are, and one that
@@ -15,13 +17,15 @@ None.
 6. A tuplet scales everything in it, including other tuplets, and nothing outside it.
 7. A tie joins two notes into one sound that lasts as long as both, and never joins a rest.
 8. A time signature never takes anything from a later line.
-9. A message names my file exactly as I gave it.
+9. A message names my file exactly as I gave it, apart from a control code (see above).
 
 ## Other rules
 - A mistake of syntax, including a bad tie or beats that don't add up, stops the check. Only the
   first is reported, and no bars are listed. Wrongly filled bars are all reported.
 - If the listing can't be written, only that is reported, and not the piece's mistakes.
 - If the mistakes can't be written to standard error, the exit code is still 1.
+- If the file can't be read, the message has no place to jump to, and is the system's own. It has the
+  name in quotes, escapes a quote, a backslash or what isn't printable, and cuts a very long name.
 - A piece with no bars is a mistake.
 - The excess is that of the blamed note or rest alone. The message counts those that follow it.
 - A short bar is reported at its last note.

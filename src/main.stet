@@ -3,6 +3,7 @@
 // Prints a piece's bars on standard output, and its mistakes on standard error.
 import cli
 import io
+import system { raw_name_bytes }
 import ./report
 import ./source { Problem, Source }
 
@@ -65,7 +66,7 @@ fn main() -> u8 {
   }
 
   claim if result == 1 { print_problems.calls.size == 1 }
-  claim never uses io.print_error except [print_problems]
+  claim never uses Stderr except [print_problems]
 
   options = cli.read<Options>("rhythm", prints_help: false) catch e {
     if e.reason is not :help { return cli.report(e) }
@@ -94,12 +95,16 @@ fn report_lost_output(error: io.Error) -> u8 {
   io.report(exit_output_lost, "rhythm: the output is incomplete: {error}")
 }
 
+// io.print_error would escape a name that has a direction mark or isn't UTF-8. `describe` has
+// already replaced what isn't safe. If a write fails, there's nowhere left to report it.
 fn print_problems(source: Source, name: Str, problems: [Problem]) {
-  claim io.print_error.calls.size == problems.size
-  claim before io.print_error(text) {
-    io.print_error.calls.size < problems.size
-      and text == source.describe(name, problems[io.print_error.calls.size])
+  claim Stderr.write.calls.size == problems.size
+  claim before Stderr.write(bytes) {
+    Stderr.write.calls.size < problems.size
+      and bytes == raw_name_bytes(source.describe(name, problems[Stderr.write.calls.size]) + "\n")
   }
 
-  for problem in problems { io.print_error(source.describe(name, problem)) }
+  for problem in problems {
+    _ = Stderr.write(raw_name_bytes(source.describe(name, problem) + "\n"))
+  }
 }

@@ -112,6 +112,14 @@ test "a no-break space is named, since it looks like any other" with scenarios {
   })
 }
 
+// U+10FE9B is how a file's name would hold the byte 0x9B, which is a control code too.
+test "a piece's control codes don't reach standard error" with scenarios {
+  with_tool(() => {
+    result = run_command("", input: two_four + "1/1 # \u{1b}[31m\u{202e}\u{10fe9b}")
+    expect result.stderr.lines()[1] == "  1/1 # \u{fffd}[31m\u{fffd}\u{fffd}"
+  })
+}
+
 test "an unfinished time signature doesn't take a note from the next line" with scenarios {
   with_tool(() => {
     expect run_command("", input: "time 3/4 = 1/4 + 1/4 +\n1/4 1/4 1/4 1/4 |\n") == CommandResult {

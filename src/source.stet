@@ -71,7 +71,7 @@ pub fn Source.describe(self, name: Str, problem: Problem) -> Text {
   trail = if start + at.text.size + after.size < line.size { "{after}..." } else { "{after}" }
   mark = " ".repeat(lead.char_count()) + "^".repeat(max(at.text.char_count(), 1))
 
-  heading = printable("{name}:{at.line}:{at.column}: {problem.message}")
+  heading = printable_name(name) + printable(":{at.line}:{at.column}: {problem.message}")
   "{heading}\n  {printable(lead + at.text + trail)}\n  {mark}"
 }
 
@@ -84,6 +84,21 @@ spec fn has_no_control_code(text: Str) -> Bool {
 
 spec fn is_safe_to_print(text: Str) -> Bool {
   not text.has('\t') and every char in text.chars { not char.is_unsafe_to_print() }
+}
+
+// An editor opens the file by this name, so only what a terminal would act on is replaced.
+fn printable_name(name: Str) -> Text {
+  claim if has_no_control_code(name) { result == name }
+
+  var shown = ""
+  for char in name.chars {
+    invariant if has_no_control_code(name) { shown + _rest == name }
+
+    is_control = char is '\u{0}'..='\u{1f}' | '\u{7f}'..='\u{9f}' and char != '\t'
+    shown.push_char(if is_control { '\u{fffd}' } else { char })
+  }
+
+  shown
 }
 
 fn printable(text: Str) -> Text {
