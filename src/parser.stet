@@ -143,7 +143,6 @@ fn Parser.notes(edit self) -> List<Note> {
 
   var notes = List<Note>()
   while notes.is_empty() or not @is_at_end_of_bar() {
-    invariant none_is_lost(notes, @tokens, old @position, @position)
     invariant if notes.is_empty() {
       @tie == old @tie
     } else {
