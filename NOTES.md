@@ -1,9 +1,10 @@
 # Notes
 
 ## Open questions about the spec
-- **Should a control code in a file's name be printed too?** Here it's shown as U+FFFD, against the
-  letter of rule 9, since a terminal would act on an escape, and a line break would split the
-  message. A tab is kept.
+- **Does a rest that's all of a short pickup or partial bar "fill a whole bar"?** Here it doesn't, so
+  it's respelled. The one sign stands for the meter's full length.
+- **Does a rest that fills a whole bar from inside a tuplet stay as written?** Here it does, so
+  `5:4(r5/8)` is left alone in 2/4.
 
 ## Rules that must always hold
 1. A bar that I filled correctly always passes, however fine its dots and tuplets are, and one that
@@ -17,12 +18,19 @@
 6. A tuplet scales everything in it, including other tuplets, and nothing outside it.
 7. A tie joins two notes into one sound that lasts as long as both, and never joins a rest.
 8. A time signature never takes anything from a later line.
-9. A message names my file exactly as I gave it, apart from a control code (see above).
+9. A message names my file exactly as I gave it, apart from a control code other than a tab, which
+   is shown as U+FFFD.
+10. Respelling never changes the music: every sound starts and ends just when it did, and every bar
+    is as full as it was.
+11. Outside tuplets, each note or rest that respelling writes is a shape that sits well, unless its
+    rules say to leave it unchanged.
+12. Respelling its own output changes nothing.
 
 ## Other rules
 - A mistake of syntax, including a bad tie or beats that don't add up, stops the check. Only the
   first is reported, and no bars are listed. Wrongly filled bars are all reported.
-- If the listing can't be written, only that is reported, and not the piece's mistakes.
+- If the listing or the respelled piece can't be written, only that is reported, and not the piece's
+  mistakes.
 - If the mistakes can't be written to standard error, the exit code is still 1.
 - If the file can't be read, the message has no place to jump to, and is the system's own. It has the
   name in quotes, escapes a quote, a backslash or what isn't printable, and cuts a very long name.
@@ -53,3 +61,9 @@
   apart from tabs, line and page breaks, and a byte order mark that opens the file. It's reported by
   its code, ahead of any other mistake. That includes a no-break space. A byte that isn't UTF-8 is
   shown as U+FFFD.
+- A note that can't be respelled is only a mistake with `--respell`. Its bar still passes the check.
+- The limit of 16 shapes is for all of a note's parts together. Tied notes have 16 each.
+- For respelling, "the bar's ends" are the meter's. Where a short pickup starts or a short partial
+  bar stops is only a boundary if a beat begins there.
+- Any tuplet makes respelling ignore the beats, even one such as `1:1` that changes no length.
+- A time signature is never respelled.
