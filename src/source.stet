@@ -8,6 +8,9 @@ pub data Token { text: Text, line: Int, column: Int }
 // A mistake in a piece, and the token that's to blame.
 pub data Problem { at: Token, message: Text }
 
+// What to write in place of a token.
+pub data Replacement { at: Token, text: Text }
+
 pub type Source { lines: List<Text> }
 
 // These end a line, as LF does. CR LF comes first so that it counts as one.
@@ -49,6 +52,36 @@ pub fn Source.tokens(self) -> List<Token> {
   }
 
   tokens
+}
+
+// Returns the bytes that this source was made from, with some tokens replaced. Those have to be
+// printable ASCII, and in order.
+//
+// A line and a column don't give an offset in the bytes, since `new` rewrites line breaks and what
+// isn't UTF-8. But it keeps each printable ASCII character and adds none, so this pairs those off.
+pub fn Source.replace_tokens(self, bytes: [u8], replacements: [Replacement]) -> List<u8> {
+  var output = List<u8>(), offset = 0, copied = 0, done = 0
+  for index, line in @lines {
+    for at, byte in line.bytes {
+      if byte is not '!'..='~' { continue }
+
+      offset += bytes[offset..].find(byte) else panic("the source was made from these bytes")
+      if replacements.get(done) is some(next)
+          and next.at.line == index + 1
+          and next.at.column == at + 1 {
+        output.extend(bytes[copied..offset])
+        output.extend(next.text)
+        copied = offset + next.at.text.size
+        done += 1
+      }
+
+      offset += 1
+    }
+  }
+
+  if done < replacements.size { panic("the tokens are this source's, and in order") }
+  output.extend(bytes[copied..])
+  output
 }
 
 // Returns three lines: the place and the message, the line of the piece, and a mark under the

@@ -78,3 +78,30 @@ test "a file's name keeps every character but a control code" {
       == "a{if is_control { '\u{fffd}' } else { char }}b:1:1: wrong\n  x\n  ^"
   }
 }
+
+// Writes "1/4~ 1/16" in place of each token that's "5/16".
+fn with_notes_split(bytes: [u8]) -> List<u8> {
+  source = Source(bytes)
+  notes = source.tokens().filter(token => token.text == "5/16")
+  source.replace_tokens(bytes, notes.map(at => Replacement { at, text: "1/4~ 1/16" }))
+}
+
+test "a token is replaced, and the same word in a comment isn't" {
+  expect with_notes_split("\u{feff}5/16~5/16 # 5/16\r\n\t15/16  (5/16")
+    == "\u{feff}1/4~ 1/16~1/4~ 1/16 # 5/16\r\n\t15/16  (1/4~ 1/16".bytes
+}
+
+test "only the tokens change, whatever a comment has and whatever ends it" {
+  // These make characters that are whole, cut off or invalid, and none that ends a comment.
+  samples: List<u8> = [0, ' ', '/', '5', 0x80, 0xbf, 0xc3, 0xe2, 0xed, 0xef, 0xf0, 0xff]
+  end = each("\n", "\r\n", "\r", "\r\r\n", "\u{b}", "\u{c}", "\u{85}", "\u{2028}", "\u{2029}")
+  for a in samples {
+    for b in samples {
+      for c in samples {
+        comment = concat(["#", [a, b, c], end])
+        expect with_notes_split(concat([comment, "5/16", comment, " 5/16 #", [a, b, c]]))
+          == concat([comment, "1/4~ 1/16", comment, " 1/4~ 1/16 #", [a, b, c]])
+      }
+    }
+  }
+}
