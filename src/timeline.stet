@@ -166,7 +166,7 @@ pub fn Timeline.beat_of_each_note(self) -> List<Size?> {
   found
 }
 
-fn distance(from: Nat, to: Nat) -> Nat {
+pub fn distance(from: Nat, to: Nat) -> Nat {
   proved require from.value() <= to.value()
   claim result.value() == to.value() - from.value()
 
