@@ -76,7 +76,7 @@ fn sound_line(bar: Bar, sound: Sound) -> Text {
   "  tie: {sound.notes.join("~")} is one sound of {sound.length}{ending}\n"
 }
 
-fn fill_problem(bar: Bar, timeline: Timeline) -> Problem? {
+pub fn fill_problem(bar: Bar, timeline: Timeline) -> Problem? {
   require bar.notes.size == timeline.notes.size
   proved require timeline.counts(bar)
   claim (result is none) == rules.passes(bar)
