@@ -1,10 +1,12 @@
-// rhythm [FILE]
+// rhythm [--respell] [FILE]
 //
-// Prints a piece's bars on standard output, and its mistakes on standard error.
+// Prints a piece's bars on standard output, or else the piece respelled, and its mistakes on
+// standard error.
 import cli
 import io
 import system { raw_name_bytes }
 import ./report
+import ./respelling
 import ./source { Problem, Source }
 
 const exit_mistakes: u8 = 1
@@ -13,6 +15,7 @@ const exit_output_lost: u8 = 3
 
 // Checks that each bar of a rhythm is filled exactly, and prints its beam groups.
 data Options {
+  respell: Bool,  // in place of the beam groups, print the piece with its notes and rests respelled
   file: cli.FileOrDash?,  // the piece, which is read from standard input if this is - or left out
 }
 
@@ -20,10 +23,14 @@ Options is cli.Cli { file as "FILE" }
 
 fn main() -> u8 {
   // The code is 0 just when the piece has no mistake, unless the output was lost.
-  claim every io.Reader.read_all(_, _) returned bytes {
-    result
-      == if io.with_stdout failed _ { 3 } else if report.is_right(Source(bytes)) { 0 } else { 1 }
+  claim every cli.read<Options>(_, _, _, _, _) returned given {
+    every io.Reader.read_all(_, _) returned bytes {
+      result == if io.with_stdout failed _ { 3 } else if is_right(given, bytes) { 0 } else { 1 }
+    }
   }
+
+  // So that and the claims below cover every run that reads a piece.
+  claim before io.Reader.read_all(_, _) { cli.read<Options> returned _ }
 
   // If no piece was read, the code is 0 only for help that was asked for and written.
   claim if not io.Reader.read_all returned _ {
@@ -47,14 +54,30 @@ fn main() -> u8 {
   // The runtime turns 0 into 101 if output was lost, so main has to have seen that none was.
   claim if result == 0 { io.with_stdout returned _ }
 
-  // What's printed is the piece's own report, and all of it.
-  claim every io.Reader.read_all(_, _) returned bytes {
-    result == 3 or io.printed() == report.check(Source(bytes)).listing.bytes
+  // What's printed is the piece's own report or respelling, and all of it.
+  claim every cli.read<Options>(_, _, _, _, _) returned given {
+    every io.Reader.read_all(_, _) returned bytes {
+      result == 3
+        or io.printed()
+          == if given.respell {
+            respelling.respell(Source(bytes), bytes).piece
+          } else {
+            report.check(Source(bytes)).listing.bytes
+          }
+    }
   }
 
   claim before print_problems(source, _, problems) {
-    any io.Reader.read_all(_, _) returned bytes {
-      source == Source(bytes) and problems == report.check(source).problems
+    any cli.read<Options>(_, _, _, _, _) returned given {
+      any io.Reader.read_all(_, _) returned bytes {
+        source == Source(bytes)
+          and problems
+            == if given.respell {
+              respelling.respell(source, bytes).problems
+            } else {
+              report.check(source).problems
+            }
+      }
     }
   }
 
@@ -83,12 +106,27 @@ fn main() -> u8 {
   }
 
   source = Source(bytes)
-  checked = report.check(source)
-  io.with_stdout(add => add(checked.listing)) catch e { return report_lost_output(e) }
+  (output, problems) = if options.respell {
+    respelled = respelling.respell(source, bytes)
+    (respelled.piece, respelled.problems)
+  } else {
+    checked = report.check(source)
+    (checked.listing.into_bytes(), checked.problems)
+  }
+
+  io.with_stdout(add => add(output)) catch e { return report_lost_output(e) }
 
   name: Text = if file is some(named) { named.text() } else { "<stdin>" }
-  print_problems(source, name, checked.problems)
-  if checked.problems.is_empty() { 0 } else { exit_mistakes }
+  print_problems(source, name, problems)
+  if problems.is_empty() { 0 } else { exit_mistakes }
+}
+
+spec fn is_right(options: Options, bytes: [u8]) -> Bool {
+  if options.respell {
+    respelling.respell(Source(bytes), bytes).problems.is_empty()
+  } else {
+    report.is_right(Source(bytes))
+  }
 }
 
 fn report_lost_output(error: io.Error) -> u8 {
