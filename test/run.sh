@@ -2,10 +2,11 @@
 # Tries the built program, $PROGRAM, on large pieces and with a full disk.
 set -eu
 
-# Checks a piece, saves what's printed in the files out and err, and compares the exit code.
+# Checks a piece, saves what's printed in the files out and err, and compares the exit code. An
+# option may follow the piece.
 expect_exit() {
   code=0
-  "$PROGRAM" "$2" > out 2> err || code=$?
+  "$PROGRAM" ${3-} "$2" > out 2> err || code=$?
   [ "$code" = "$1" ] || { echo "$2: expected exit code $1, but got $code"; exit 1; }
 }
 
@@ -38,6 +39,33 @@ expect_count 1 err 'one-note-too-many:500002:1: bar 1 is overfull: this note exc
 { piece 5000 '3:2(1/4 '; echo '1/4 1/4'; piece 5000 ')' | tail -n 1; } > deep-tuplets
 expect_exit 0 deep-tuplets
 
+piece 100000 '1/8 3/8~ | 3:2(1/16 5/16) r2/8 | # 3/8\n' > to-respell
+expect_exit 0 to-respell --respell
+piece 100000 '1/8 1/8~ 1/4~ | 3:2(1/16 1/4~ 1/16) r1/4 | # 3/8\n' | cmp - out
+
+piece 25000 '1/12 5/12 | ' > not-to-respell
+expect_exit 1 not-to-respell --respell
+expect_count 50000 err "this note can't be respelled"
+cmp not-to-respell out
+
+expect_exit 0 deep-tuplets --respell
+cmp deep-tuplets out
+
+# One note covers 100,000 beats, and then each of 100,000 notes covers one.
+awk 'BEGIN {
+  printf "time 100000/4 = 1/4"; for (i = 1; i < 100000; i++) printf " + 1/4"
+  printf "\n100000/4 |"; for (i = 0; i < 100000; i++) printf " 2/8\n"
+}' > many-beats
+expect_exit 1 many-beats --respell
+expect_count 1 err "many-beats:2:1: bar 1: this note can't be respelled"
+expect_count 100001 out ' 1/4'  # The meter's line has one too.
+
+# Respelling keeps a byte order mark, each kind of line break, and comments that aren't UTF-8.
+layout='\357\273\277time 2/4 = 2/4\r\n# Faur\351\205 2/4\f%s |\302\205%s |\r#\342\200\v\t%s#\377'
+printf "$layout" 2/4 2/4 4/8 > encodings
+expect_exit 0 encodings --respell
+printf "$layout" 1/2 1/2 1/2 | cmp - out
+
 # A name is kept byte for byte, even if it's in Latin-1 or has a right-to-left mark or a tab.
 for spelling in 'Faur\351' 'Viola\342\200\217' 'Viola\tII'; do
   name=$(printf "$spelling")
@@ -55,6 +83,10 @@ if [ -w /dev/full ]; then
   code=0
   "$PROGRAM" deep-tuplets > /dev/full 2> err || code=$?
   [ "$code" = 3 ] || { echo "expected exit code 3 for lost output, but got $code"; exit 1; }
+
+  code=0
+  "$PROGRAM" --respell deep-tuplets > /dev/full 2> err || code=$?
+  [ "$code" = 3 ] || { echo "expected exit code 3 for a lost respelling, but got $code"; exit 1; }
 
   code=0
   "$PROGRAM" --help > /dev/full 2> err || code=$?
