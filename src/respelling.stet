@@ -28,6 +28,8 @@ pub fn respell(source: Source, bytes: [u8]) -> Respelled {
 data Changes { replacements: List<Replacement> = [], problems: List<Problem> = [] }
 
 fn changes_to(bar: Bar) -> Changes {
+  proved require spelling.only_tuplets_scale(bar)
+
   timeline = Timeline(bar)
   if report.fill_problem(bar, timeline) is some(problem) { return Changes { problems: [problem] } }
 

@@ -3,6 +3,7 @@
 import ./fraction
 import ./piece { Bar, Note, durations_of }
 import ./rational { Rational }
+import ./shape { Shape }
 
 pub spec fn length_of(bar: Bar) -> Rational { bar.meter.length.value() }
 
@@ -65,4 +66,33 @@ pub spec fn is_beamed_to_next(bar: Bar, at: Int) -> Bool {
     and is_short_note(bar.notes[at])
     and is_short_note(bar.notes[at + 1])
     and any beat in 0..bar.meter.beats.size { lie_in(bar, at, at + 1, beat) }
+}
+
+pub spec fn is_boundary(bar: Bar, time: Rational) -> Bool {
+  any count in 0..=bar.meter.beats.size { boundary(bar, count).equals(time) }
+}
+
+pub spec fn is_undotted_shape(length: Rational) -> Bool {
+  any plain: Shape { plain.dots == 0 and plain.value().equals(length) }
+}
+
+// Says whether a note or a rest that lasts between these times in the bar sits well.
+pub spec fn sits_well(bar: Bar, start: Rational, end: Rational, is_rest: Bool) -> Bool {
+  if any beat in 0..bar.meter.beats.size {
+    not start.is_less_than(boundary(bar, beat)) and not boundary(bar, beat + 1).is_less_than(end)
+  } {
+    return true
+  }
+
+  if not is_boundary(bar, start) { return false }
+  if is_boundary(bar, end) { return true }
+  not is_rest and every beat in 0..bar.meter.beats.size {
+    if boundary(bar, beat).is_less_than(end) and start.is_less_than(boundary(bar, beat + 1)) {
+      is_undotted_shape(bar.meter.beats[beat].value())
+    }
+  }
+}
+
+pub spec fn is_whole_bar_rest(bar: Bar) -> Bool {
+  bar.notes.size == 1 and bar.notes[0].is_rest and filled(bar).equals(length_of(bar))
 }

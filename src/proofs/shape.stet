@@ -42,7 +42,7 @@ proof fn none_is_longer(longest: Shape, other: Shape, length: Rational) {
 }
 
 // A shape that's as long as a length takes up all of its halved ticks.
-proof fn fills_the_ticks(shape: Shape, length: Rational) {
+pub proof fn fills_the_ticks(shape: Shape, length: Rational) {
   require length.denominator > 0
   claim if shape.value().equals(length) {
     shape.ticks(2 * length.denominator) == 2 * length.numerator

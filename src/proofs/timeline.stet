@@ -93,3 +93,20 @@ proof fn Timeline.ticks_combine(self, a: Rational, b: Rational, a_ticks: Int, b_
   require @measures(a, a_ticks), @measures(b, b_ticks)
   claim @measures(a.plus(b), a_ticks + b_ticks) and @measures(a.minus(b), a_ticks - b_ticks)
 }
+
+// The time after so many notes is counted exactly, and so is the time after so many beats.
+pub proof fn Timeline.measures_times(self, bar: Bar, notes: Int, beats: Int) {
+  require @counts(bar), 0 <= notes <= @notes.size, 0 <= beats <= @beats.size
+  claim @measures(rules.time_after(bar, notes), @time_after(notes))
+  claim @measures(rules.boundary(bar, beats), total(@beats[..beats]))
+
+  @fills_as(bar)
+  @ticks_combine(rules.length_of(bar), rules.filled(bar), @bar.value(), total(@notes))
+  @ticks_combine(
+    rules.length_of(bar).minus(rules.filled(bar)),
+    rules.filled_by(bar, notes),
+    @bar.value() - total(@notes),
+    total(@notes[..notes]),
+  )
+  ticks_add_up(fraction.values(bar.meter.beats[..beats]), @beats[..beats], @ticks_per_whole.value())
+}

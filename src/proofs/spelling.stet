@@ -1,0 +1,299 @@
+// The rule for sitting well as a Grid sees it, and lemmas that carry it over to the plain fractions
+// of rules.stet. A shape may end halfway through a tick, so that rule counts in halves of them.
+part of spelling
+
+spec fn Grid.is_of(self, timeline: Timeline) -> Bool {
+  @ticks_per_whole == timeline.ticks_per_whole
+    and @boundaries.size == timeline.beats.size + 1
+    and every count, boundary in @boundaries { boundary.value() == total(timeline.beats[..count]) }
+}
+
+spec fn Grid.end(self) -> Int { @boundaries[@boundaries.size - 1].value() }
+
+spec fn Grid.between(self, from: Int, to: Int) -> Rational {
+  rational.of(to - from, @ticks_per_whole.value())
+}
+
+spec fn Grid.halves_per_whole(self) -> Int { 2 * @ticks_per_whole.value() }
+
+spec fn Grid.has_boundary(self, halves: Int) -> Bool {
+  any count in 0..@boundaries.size { 2 * @boundaries[count].value() == halves }
+}
+
+spec fn Grid.is_in_one_beat(self, start: Int, end: Int) -> Bool {
+  any beat in 0..@boundaries.size - 1 {
+    2 * @boundaries[beat].value() <= start and end <= 2 * @boundaries[beat + 1].value()
+  }
+}
+
+spec fn Grid.has_undotted(self, beat: Int) -> Bool {
+  0 <= beat < @boundaries.size - 1
+    and rules.is_undotted_shape(@between(@boundaries[beat].value(), @boundaries[beat + 1].value()))
+}
+
+// Says whether a note between these times, in halves, sits well.
+spec fn Grid.holds(self, start: Int, end: Int, is_rest: Bool) -> Bool {
+  if @is_in_one_beat(start, end) { return true }
+  if not @has_boundary(start) { return false }
+  if @has_boundary(end) { return true }
+  not is_rest and every beat in 0..@boundaries.size - 1 {
+    if 2 * @boundaries[beat].value() < end and start < 2 * @boundaries[beat + 1].value() {
+      @has_undotted(beat)
+    }
+  }
+}
+
+// The time in halves at which the first `count` shapes are over, if they begin at the tick `start`.
+spec fn Grid.time_after(self, shapes: [Shape], start: Int, count: Int) -> Int {
+  require 0 <= count <= shapes.size
+
+  2 * start + shape.total(shapes[..count], @halves_per_whole())
+}
+
+spec fn Grid.fills(self, shapes: [Shape], start: Int, end: Int) -> Bool {
+  shape.are_whole_ticks(shapes, @halves_per_whole())
+    and shape.total(shapes, @halves_per_whole()) == 2 * (end - start)
+}
+
+// Says whether these shapes last from one tick to another, and each of them sits well.
+spec fn Grid.lays_well(self, shapes: [Shape], start: Int, end: Int, is_rest: Bool) -> Bool {
+  @fills(shapes, start, end) and every at in 0..shapes.size {
+    @holds(@time_after(shapes, start, at), @time_after(shapes, start, at + 1), is_rest)
+  }
+}
+
+proof fn Grid.lays_one_shape(self, single: Shape, start: Int, end: Int, is_rest: Bool) {
+  require start < end,
+    @holds(2 * start, 2 * end, is_rest),
+    single.value().equals(@between(start, end))
+  claim @lays_well([single], start, end, is_rest)
+
+  shape.fills_the_ticks(single, @between(start, end))
+}
+
+// A part is either one shape between two boundaries, or any number of them within one beat.
+proof fn Grid.lays_part(self, shapes: [Shape], start: Int, end: Int, is_rest: Bool) {
+  require @fills(shapes, start, end)
+  require @is_in_one_beat(2 * start, 2 * end)
+    or (shapes.size == 1 and @has_boundary(2 * start) and @has_boundary(2 * end))
+  claim @lays_well(shapes, start, end, is_rest)
+
+  prove every count in 0..=shapes.size { 2 * start <= @time_after(shapes, start, count) <= 2 * end }
+}
+
+proof fn Grid.lays_both(
+  self,
+  first: [Shape],
+  second: [Shape],
+  start: Int,
+  middle: Int,
+  end: Int,
+  is_rest: Bool,
+) {
+  require @lays_well(first, start, middle, is_rest), @lays_well(second, middle, end, is_rest)
+  claim @lays_well(first + second, start, end, is_rest)
+
+  spec both = first + second
+  prove every count in 0..=first.size {
+    @time_after(both, start, count) == @time_after(first, start, count)
+  } by {
+    prove both[..count] == first[..count]
+  }
+
+  prove every count in first.size..=both.size {
+    @time_after(both, start, count) == @time_after(second, middle, count - first.size)
+  } by {
+    prove both[..count] == first + second[..count - first.size]
+  }
+}
+
+spec fn is_counted(length: Rational, ticks: Int, whole: Int) -> Bool {
+  whole > 0 and length.denominator > 0 and length.equals(rational.of(ticks, whole))
+}
+
+proof fn counts_compare(a: Rational, b: Rational, a_ticks: Int, b_ticks: Int, whole: Int) {
+  require is_counted(a, a_ticks, whole), is_counted(b, b_ticks, whole)
+  claim a.is_less_than(b) == (a_ticks < b_ticks) and b.is_less_than(a) == (b_ticks < a_ticks)
+  claim a.equals(b) == (a_ticks == b_ticks)
+}
+
+proof fn counts_add(a: Rational, b: Rational, a_ticks: Int, b_ticks: Int, whole: Int) {
+  require is_counted(a, a_ticks, whole), is_counted(b, b_ticks, whole)
+  claim is_counted(a.plus(b), a_ticks + b_ticks, whole)
+}
+
+proof fn shapes_are_counted(shapes: [Shape], whole: Int) {
+  require whole > 0, shape.are_whole_ticks(shapes, whole)
+  claim is_counted(rational.sum(shape.values(shapes)), shape.total(shapes, whole), whole)
+
+  if shapes.size > 0 {
+    last = shapes.size - 1
+    shapes_are_counted(shapes[..last], whole)
+    prove shape.values(shapes)[..last] == shape.values(shapes[..last])
+    counts_add(
+      rational.sum(shape.values(shapes[..last])),
+      shapes[last].value(),
+      shape.total(shapes[..last], whole),
+      shapes[last].ticks(whole),
+      whole,
+    )
+  }
+}
+
+proof fn add_up_to(shapes: [Shape], length: Rational) {
+  spec whole = 2 * length.denominator
+
+  require whole > 0,
+    shape.are_whole_ticks(shapes, whole),
+    shape.total(shapes, whole) == 2 * length.numerator
+
+  claim rational.sum(shape.values(shapes)).equals(length)
+
+  shapes_are_counted(shapes, whole)
+}
+
+proof fn undotted_alike(a: Rational, same: Rational) {
+  require a.denominator > 0, same.denominator > 0, a.equals(same)
+  claim rules.is_undotted_shape(a) == rules.is_undotted_shape(same)
+
+  prove every plain: Shape { plain.value().equals(a) == plain.value().equals(same) } by {
+    rational.equals_compare_alike(a, same, plain.value())
+  }
+}
+
+// A time lies the same way against each boundary, in halves or in plain fractions.
+proof fn Grid.time_agrees(self, timeline: Timeline, bar: Bar, time: Rational, halves: Int) {
+  require @is_of(timeline), timeline.counts(bar), is_counted(time, halves, @halves_per_whole())
+  claim every count in 0..@boundaries.size {
+    time.is_less_than(rules.boundary(bar, count)) == (halves < 2 * @boundaries[count].value())
+      and rules.boundary(bar, count).is_less_than(time) == (2 * @boundaries[count].value() < halves)
+      and rules.boundary(bar, count).equals(time) == (2 * @boundaries[count].value() == halves)
+  } by {
+    timeline.measures_times(bar, 0, count)
+    counts_compare(
+      rules.boundary(bar, count),
+      time,
+      2 * @boundaries[count].value(),
+      halves,
+      @halves_per_whole(),
+    )
+  }
+}
+
+proof fn Grid.sitting_agrees(
+  self,
+  timeline: Timeline,
+  bar: Bar,
+  start: Rational,
+  end: Rational,
+  from: Int,
+  to: Int,
+  is_rest: Bool,
+) {
+  require @is_of(timeline), timeline.counts(bar)
+  require is_counted(start, from, @halves_per_whole()), is_counted(end, to, @halves_per_whole())
+  claim rules.sits_well(bar, start, end, is_rest) == @holds(from, to, is_rest)
+
+  @time_agrees(timeline, bar, start, from)
+  @time_agrees(timeline, bar, end, to)
+  prove every beat in 0..bar.meter.beats.size {
+    rules.is_undotted_shape(bar.meter.beats[beat].value()) == @has_undotted(beat)
+  } by {
+    prove @boundaries[beat + 1].value() - @boundaries[beat].value() == timeline.beats[beat].value()
+    undotted_alike(
+      bar.meter.beats[beat].value(),
+      @between(@boundaries[beat].value(), @boundaries[beat + 1].value()),
+    )
+  }
+
+  prove rules.is_boundary(bar, start) == @has_boundary(from)
+  prove rules.is_boundary(bar, end) == @has_boundary(to)
+}
+
+proof fn Grid.replaces(self, timeline: Timeline, bar: Bar, at: Int, shapes: [Shape]) {
+  require @is_of(timeline), timeline.counts(bar), only_tuplets_scale(bar)
+  require 0 <= at < bar.notes.size, bar.notes[at].depth == 0, shapes.size <= 16
+  require @lays_well(
+    shapes,
+    timeline.time_after(at),
+    timeline.time_after(at + 1),
+    bar.notes[at].is_rest,
+  )
+  claim can_replace(shapes, bar, at)
+
+  spec whole = @halves_per_whole()
+  spec start = rules.time_after(bar, at)
+  spec from = timeline.time_after(at)
+  timeline.measures_times(bar, at, 0)
+  prove is_counted(start, 2 * from, whole)
+  prove is_counted(bar.notes[at].written.value(), 2 * timeline.notes[at].value(), whole)
+  shapes_are_counted(shapes, whole)
+  counts_compare(
+    rational.sum(shape.values(shapes)),
+    bar.notes[at].written.value(),
+    shape.total(shapes, whole),
+    2 * timeline.notes[at].value(),
+    whole,
+  )
+  prove every count in 0..=shapes.size {
+    is_counted(
+      start.plus(rational.sum(shape.values(shapes[..count]))),
+      @time_after(shapes, from, count),
+      whole,
+    )
+  } by {
+    shapes_are_counted(shapes[..count], whole)
+    counts_add(
+      start,
+      rational.sum(shape.values(shapes[..count])),
+      2 * from,
+      shape.total(shapes[..count], whole),
+      whole,
+    )
+  }
+
+  prove every index in 0..shapes.size {
+    rules.sits_well(
+      bar,
+      start.plus(rational.sum(shape.values(shapes[..index]))),
+      start.plus(rational.sum(shape.values(shapes[..index + 1]))),
+      bar.notes[at].is_rest,
+    )
+  } by {
+    @sitting_agrees(
+      timeline,
+      bar,
+      start.plus(rational.sum(shape.values(shapes[..index]))),
+      start.plus(rational.sum(shape.values(shapes[..index + 1]))),
+      @time_after(shapes, from, index),
+      @time_after(shapes, from, index + 1),
+      bar.notes[at].is_rest,
+    )
+  }
+}
+
+proof fn Grid.is_already_in_ticks(self, timeline: Timeline, bar: Bar, at: Int, single: Shape) {
+  require @is_of(timeline), timeline.counts(bar), only_tuplets_scale(bar)
+  require 0 <= at < bar.notes.size, bar.notes[at].depth == 0
+
+  spec start = timeline.time_after(at)
+  spec end = timeline.time_after(at + 1)
+  claim if is_already(single, bar, at) {
+    @holds(2 * start, 2 * end, bar.notes[at].is_rest)
+      and single.value().equals(@between(start, end))
+  }
+
+  timeline.measures_times(bar, at, 0)
+  timeline.measures_times(bar, at + 1, 0)
+  @sitting_agrees(
+    timeline,
+    bar,
+    rules.time_after(bar, at),
+    rules.time_after(bar, at + 1),
+    2 * start,
+    2 * end,
+    bar.notes[at].is_rest,
+  )
+  prove end - start == timeline.notes[at].value()
+  rational.equals_compare_alike(bar.notes[at].written.value(), @between(start, end), single.value())
+}
