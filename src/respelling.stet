@@ -2,10 +2,12 @@
 import ./parser
 import ./piece { Bar, Note }
 import ./report
+import ./rules
 import ./shape { Shape }
 import ./source { Problem, Replacement, Source }
-import ./spelling
+import ./spelling { Spelling }
 import ./timeline { Timeline }
+import ./wording
 
 // `piece` is bytes, since a comment may be in any encoding. It's empty if the piece can't be
 // parsed.
@@ -13,28 +15,96 @@ pub data Respelled { piece: List<u8> = [], problems: List<Problem> }
 
 // `source` has to be made from `bytes`.
 pub fn respell(source: Source, bytes: [u8]) -> Respelled {
+  spec parsed = parser.parse(source.tokens())
+  claim if parsed fails problem { result.problems == [problem] and result.piece.size == 0 }
+  claim if parsed succeeds {
+    any made: AllChanges {
+      made.by_bar.size == parsed.size
+        and (every at, changes in made.by_bar { changes.are_right_for(parsed[at]) })
+        and result.problems == made.by_bar.flat_map(changes => changes.problems)
+        and any all: List<Replacement> {
+          all == made.by_bar.flat_map(changes => changes.replacements)
+            and result.piece == source.replace_tokens(bytes, all)
+        }
+    }
+  }
+
+  // A piece that fails the check never passes here.
+  claim if result.problems.is_empty() { report.is_right(source) }
+
   bars = parser.parse(source.tokens()) catch problem { return Respelled { problems: [problem] } }
 
   var replacements = List<Replacement>(), problems = List<Problem>()
-  for bar in bars {
+  spec var by_bar: [Changes] = []
+  for index, bar in bars {
+    invariant by_bar.size == index and every at, done in by_bar { done.are_right_for(bars[at]) }
+    invariant problems == by_bar.flat_map(done => done.problems)
+    invariant replacements == by_bar.flat_map(done => done.replacements)
+    invariant if problems.is_empty() {
+      every done in bars[..index] { rules.passes(done) }
+    }
+
     changes = changes_to(bar)
+    spec by_bar += [changes]
     replacements.append(take changes.replacements)
     problems.append(take changes.problems)
   }
 
+  spec witness = AllChanges { by_bar }
+  prove witness.by_bar.size == bars.size
   Respelled { piece: source.replace_tokens(bytes, replacements), problems }
 }
 
 data Changes { replacements: List<Replacement> = [], problems: List<Problem> = [] }
 
+spec data AllChanges { by_bar: [Changes] }
+
+// A bar that doesn't pass is only reported. In any other, each note has a spelling that suits it,
+// and is replaced or reported, in order, as that says.
+spec fn Changes.are_right_for(self, bar: Bar) -> Bool {
+  if not rules.passes(bar) {
+    return @replacements.size == 0 and @problems.size == 1 and wording.explains(@problems[0], bar)
+  }
+
+  any spellings: List<Spelling> {
+    spellings.size == bar.notes.size
+      and (every at, spelled in spellings { spelled.suits(bar, at) })
+      and @follow(spellings, bar, bar.notes.size)
+  }
+}
+
+// Says whether these are the changes for the bar's first `count` spellings.
+spec fn Changes.follow(self, spellings: [Spelling], bar: Bar, count: Int) -> Bool {
+  require 0 <= count <= spellings.size == bar.notes.size
+
+  replaced = range_list(0, count).filter(at => spellings[at] is :shapes(_))
+  reported = range_list(0, count).filter(at => spellings[at] is :impossible)
+  @replacements.size == replaced.size
+    and @problems.size == reported.size
+    and (every index, at in replaced {
+      spellings[at] is :shapes(shapes) and replaces(@replacements[index], bar.notes[at], shapes)
+    })
+    and every index, at in reported {
+      wording.says_it_cannot_be_respelled(@problems[index], bar, at)
+    }
+}
+
+spec fn replaces(replacement: Replacement, note: Note, shapes: [Shape]) -> Bool {
+  replacement.at == note.token and replacement.text == words(note, shapes)
+}
+
 fn changes_to(bar: Bar) -> Changes {
   proved require spelling.only_tuplets_scale(bar)
+  claim result.are_right_for(bar)
 
   timeline = Timeline(bar)
   if report.fill_problem(bar, timeline) is some(problem) { return Changes { problems: [problem] } }
 
   var changes = Changes {}
-  for at, spelled in spelling.of_bar(bar, timeline) {
+  spellings = spelling.of_bar(bar, timeline)
+  for at, spelled in spellings {
+    invariant changes.follow(spellings, bar, at)
+
     note = bar.notes[at]
     match spelled {
       :shapes(shapes) =>

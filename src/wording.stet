@@ -83,3 +83,11 @@ spec fn says_excess(problem: Problem, bar: Bar, at: Int) -> Bool {
         == "bar {bar.number} is overfull: this {kind} exceeds {bar.meter.name} by {amount}{more}"
   }
 }
+
+pub spec fn says_it_cannot_be_respelled(problem: Problem, bar: Bar, at: Int) -> Bool {
+  if at < 0 or at >= bar.notes.size { return false }
+
+  kind = if bar.notes[at].is_rest { "rest" } else { "note" }
+  problem.at == bar.notes[at].token
+    and problem.message == "bar {bar.number}: this {kind} can't be respelled"
+}
