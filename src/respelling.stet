@@ -50,8 +50,6 @@ pub fn respell(source: Source, bytes: [u8]) -> Respelled {
     problems.append(take changes.problems)
   }
 
-  spec witness = AllChanges { by_bar }
-  prove witness.by_bar.size == bars.size
   Respelled { piece: source.replace_tokens(bytes, replacements), problems }
 }
 

@@ -85,7 +85,6 @@ pub fn of_bar(bar: Bar, timeline: Timeline) -> List<Spelling> {
   var spellings = List<Spelling>(), start = timeline.start
   for at, note in bar.notes {
     invariant spellings.size == at and start.value() == timeline.time_after(at)
-    invariant every done, spelling in spellings { spelling.suits(bar, done) }
 
     end = start.add(timeline.notes[at])
     prove start.value() < end.value() <= grid.end()
@@ -130,14 +129,7 @@ fn Grid.new(timeline: Timeline) -> Grid {
   claim result.is_of(timeline)
 
   var boundaries: List<Nat> = [Nat.zero()]
-  for at, beat in timeline.beats {
-    invariant boundaries.size == at + 1
-    invariant every count, boundary in boundaries {
-      boundary.value() == total(timeline.beats[..count])
-    }
-
-    boundaries.push(boundaries[at].add(beat))
-  }
+  for at, beat in timeline.beats { boundaries.push(boundaries[at].add(beat)) }
 
   Grid { ticks_per_whole: timeline.ticks_per_whole, boundaries }
 }
@@ -164,6 +156,8 @@ fn Grid.shapes_for(self, start: Nat, end: Nat, is_rest: Bool) -> List<Shape>? {
   var shapes = List<Shape>(), from = start
   while from.compare(end) < 0 {
     invariant start.value() <= from.value() <= end.value() and shapes.size <= max_shapes
+
+    // The shapes so far reach just to `from`, and each of them sits well.
     invariant @lays_well(shapes, start.value(), from.value(), is_rest)
 
     to = @end_of_part(from, end)

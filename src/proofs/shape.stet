@@ -17,7 +17,6 @@ proof fn estimate_is_close(length: Rational, above: Int, below: Int) {
 
   big.exponents_add(2, above - 1, estimate + 1)
   big.power_of_two_is_monotonic(below + 1, above + estimate)
-  if estimate > 0 { big.exponents_add(2, above, estimate - 1) }
 }
 
 // Two dots add less than one more halving takes away.
@@ -42,7 +41,7 @@ proof fn none_is_longer(longest: Shape, other: Shape, length: Rational) {
 }
 
 // A shape that's as long as a length takes up all of its halved ticks.
-pub proof fn fills_the_ticks(shape: Shape, length: Rational) {
+proof fn fills_the_ticks(shape: Shape, length: Rational) {
   require length.denominator > 0
   claim if shape.value().equals(length) {
     shape.ticks(2 * length.denominator) == 2 * length.numerator
@@ -61,14 +60,11 @@ proof fn reads_back(shape: Shape, plain: [u8], dots: [u8]) {
 
   decimal_back(above)
   decimal_back(below)
-  prove plain.count(byte => byte == '.') == 0
   prove (plain + dots).count(byte => byte == '.') == dots.size
   prove (plain + dots)[..plain.size] == plain
   prove plain.cut('/').0 == decimal(above)
   prove (plain.cut('/').1 else "") == decimal(below)
   prove notation.length_of(plain + dots)
     == fraction.dotted_value(rational.of(above, below), shape.dots)
-  prove fraction.dotted_value(rational.of(above, below), shape.dots).equals(shape.value()) by {
-    cases shape.dots
-  }
+  prove fraction.dotted_value(rational.of(above, below), shape.dots).equals(shape.value())
 }

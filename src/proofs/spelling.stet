@@ -67,8 +67,6 @@ proof fn Grid.lays_one_shape(self, single: Shape, start: Int, end: Int, is_rest:
     @holds(2 * start, 2 * end, is_rest),
     single.value().equals(@between(start, end))
   claim @lays_well([single], start, end, is_rest)
-
-  shape.fills_the_ticks(single, @between(start, end))
 }
 
 // A part is either one shape between two boundaries, or any number of them within one beat.
@@ -77,8 +75,6 @@ proof fn Grid.lays_part(self, shapes: [Shape], start: Int, end: Int, is_rest: Bo
   require @is_in_one_beat(2 * start, 2 * end)
     or (shapes.size == 1 and @has_boundary(2 * start) and @has_boundary(2 * end))
   claim @lays_well(shapes, start, end, is_rest)
-
-  prove every count in 0..=shapes.size { 2 * start <= @time_after(shapes, start, count) <= 2 * end }
 }
 
 proof fn Grid.lays_both(
@@ -96,14 +92,10 @@ proof fn Grid.lays_both(
   spec both = first + second
   prove every count in 0..=first.size {
     @time_after(both, start, count) == @time_after(first, start, count)
-  } by {
-    prove both[..count] == first[..count]
   }
 
   prove every count in first.size..=both.size {
     @time_after(both, start, count) == @time_after(second, middle, count - first.size)
-  } by {
-    prove both[..count] == first + second[..count - first.size]
   }
 }
 
@@ -155,10 +147,6 @@ proof fn add_up_to(shapes: [Shape], length: Rational) {
 proof fn undotted_alike(a: Rational, same: Rational) {
   require a.denominator > 0, same.denominator > 0, a.equals(same)
   claim rules.is_undotted_shape(a) == rules.is_undotted_shape(same)
-
-  prove every plain: Shape { plain.value().equals(a) == plain.value().equals(same) } by {
-    rational.equals_compare_alike(a, same, plain.value())
-  }
 }
 
 // A time lies the same way against each boundary, in halves or in plain fractions.
@@ -199,7 +187,6 @@ proof fn Grid.sitting_agrees(
   prove every beat in 0..bar.meter.beats.size {
     rules.is_undotted_shape(bar.meter.beats[beat].value()) == @has_undotted(beat)
   } by {
-    prove @boundaries[beat + 1].value() - @boundaries[beat].value() == timeline.beats[beat].value()
     undotted_alike(
       bar.meter.beats[beat].value(),
       @between(@boundaries[beat].value(), @boundaries[beat + 1].value()),
@@ -226,8 +213,6 @@ proof fn Grid.replaces(self, timeline: Timeline, bar: Bar, at: Int, shapes: [Sha
   spec from = timeline.time_after(at)
   timeline.measures_times(bar, at, 0)
   prove is_counted(start, 2 * from, whole)
-  prove is_counted(bar.notes[at].written.value(), 2 * timeline.notes[at].value(), whole)
-  shapes_are_counted(shapes, whole)
   counts_compare(
     rational.sum(shape.values(shapes)),
     bar.notes[at].written.value(),

@@ -101,7 +101,6 @@ pub proof fn Timeline.measures_times(self, bar: Bar, notes: Int, beats: Int) {
   claim @measures(rules.boundary(bar, beats), total(@beats[..beats]))
 
   @fills_as(bar)
-  @ticks_combine(rules.length_of(bar), rules.filled(bar), @bar.value(), total(@notes))
   @ticks_combine(
     rules.length_of(bar).minus(rules.filled(bar)),
     rules.filled_by(bar, notes),
