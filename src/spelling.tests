@@ -8,7 +8,10 @@ const six_eight = "6/8 = 3/8 + 3/8"
 // Returns each note's shapes, with a comma between notes.
 fn spelled(meter: Str, music: Str) -> Text {
   bar = parser.parse(Source("time {meter}\n{music}").tokens())[0]
-  words = of_bar(bar, Timeline(bar)).map(spelling => match spelling {
+  timeline = Timeline(bar)
+  if timeline.fill() is :overfull(_, _) { return "overfull" }  // `of_bar` requires that it isn't.
+
+  words = of_bar(bar, timeline).map(spelling => match spelling {
     :shapes(shapes) => shapes.map(found => found.text()).join(" ")
     :whole_bar_rest => "whole bar"
     :impossible => "impossible"
