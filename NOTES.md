@@ -1,8 +1,8 @@
 # Notes
 
 ## Open questions about the spec
-- **Does a rest that's all of a short pickup or partial bar "fill a whole bar"?** Here it doesn't, so
-  it's respelled. The one sign stands for the meter's full length.
+- **Does a rest that's all of a short pickup or partial bar "fill a whole bar"?** Here it doesn't,
+  so it's respelled. The one sign stands for the meter's full length.
 - **Does a rest that fills a whole bar from inside a tuplet stay as written?** Here it does, so
   `5:4(r5/8)` is left alone in 2/4.
 
