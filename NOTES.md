@@ -1,10 +1,10 @@
 # Notes
 
 ## Open questions about the spec
-- **Does a rest that's all of a short pickup or partial bar "fill a whole bar"?** Here it doesn't,
-  so it's respelled. The one sign stands for the meter's full length.
-- **Does a rest that fills a whole bar from inside a tuplet stay as written?** Here it does, so
-  `5:4(r5/8)` is left alone in 2/4.
+- **Should a `%` keep the square brackets of the bar that it repeats, even where its beats fall
+  differently?** That can happen after a change of `time`, or after a short pickup, whose mark isn't
+  repeated. The same brackets would then break rules 3 and 4 below, so here it's beamed by its own
+  beats. `1/8 1/8 1/8 1/8 1/8 1/8` has three beams in 3/4, and two when it's repeated in 6/8.
 
 ## Rules that must always hold
 1. A bar that I filled correctly always passes, however fine its dots and tuplets are, and one that
@@ -25,6 +25,8 @@
 11. Outside tuplets, each note or rest that respelling writes is a shape that sits well, unless its
     rules say to leave it unchanged.
 12. Respelling its own output changes nothing.
+13. A `%` has just the notes and rests of the bar before it, each lasting just as long.
+14. A piece without a `%` gets the same answers as it did before there were repeat signs.
 
 ## Other rules
 - A mistake of syntax, including a bad tie or beats that don't add up, stops the check. Only the
@@ -67,3 +69,14 @@
   bar stops is only a boundary if a beat begins there.
 - Any tuplet makes respelling ignore the beats, even one such as `1:1` that changes no length.
 - A time signature is never respelled.
+- A rest that's all of a short pickup or partial bar doesn't fill a whole bar, so it's respelled.
+  One that fills a whole bar from inside a tuplet, such as `5:4(r5/8)` in 2/4, stays as written.
+- `time` may come before a `%`, which is then checked against the new meter.
+- A `%` needs no spaces around it, so `%%` is two signs and `1/4%` is a note and a sign.
+- A repeated tie can't join a rest or end the piece, as in `r1/4 1/4~ | % | 1/2` or `1/2~ | %`.
+  That's reported at the rest or the tie that was typed.
+- Anything that follows a `%` in its bar makes it not alone, even `time` or an unknown word. A
+  mistake ahead of it in its bar is reported first, except that `~ %` is a sign that isn't alone.
+- A `%` that isn't alone, and has no bar before it either, is reported as not alone.
+- With `--respell`, a `%` that's overfull or short is reported, and the bar that it repeats is still
+  respelled if that one passes. Notes are only respelled for the bar in which they were typed.
