@@ -20,8 +20,8 @@ const other_line_breaks: List<Text> = ["\r\n", "\r", "\u{b}", "\u{85}", "\u{2028
 const page_break: u8 = '\u{c}'
 
 const spaces = ascii_set(" \t\u{c}")
-const punctuation = ascii_set("|()~=+")
-const word_ends = ascii_set(" \t\u{c}|()~=+#")
+const punctuation = ascii_set("|()~=+%")
+const word_ends = ascii_set(" \t\u{c}|()~=+%#")
 
 // How many bytes of a long line are shown on each side of a problem.
 const context_bytes = 60

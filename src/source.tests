@@ -13,7 +13,7 @@ test "punctuation needs no spaces around it" {
 
 test "any two tokens are told apart, and only two words need a space between them" {
   words: List<Text> = ["time", "r1/8.", "3:2"]
-  marks: List<Text> = ["|", "(", ")", "~", "=", "+"]
+  marks: List<Text> = ["|", "(", ")", "~", "=", "+", "%"]
   gap = each("", " ", "\t", "\u{c}", " \t ")
   for first in words + marks {
     for second in words + marks {
