@@ -362,3 +362,120 @@ test "a note that can't be respelled is no mistake without the option" with scen
       == CommandResult { stdout: "bar 1: 1/12 5/12\n" }
   })
 }
+
+test "a repeat sign is listed as the bar before it" with scenarios {
+  piece = """
+    time 4/4 = 1/4 + 1/4 + 1/4 + 1/4
+    1/8 1/16 1/16 r1/8 1/8 1/8. 1/16 1/4 | % |
+    % |  # last time
+    1/2 r1/2 |%
+
+    """
+
+  files: List<(Str, [u8])> = [("drums.rhythm", piece)]
+  scenarios.run(main, autostart: false, files: files, () => {
+    expect run_command("drums.rhythm") == CommandResult {
+      stdout: """
+        bar 1: [1/8 1/16 1/16] r1/8 1/8 [1/8. 1/16] 1/4
+        bar 2: [1/8 1/16 1/16] r1/8 1/8 [1/8. 1/16] 1/4
+        bar 3: [1/8 1/16 1/16] r1/8 1/8 [1/8. 1/16] 1/4
+        bar 4: 1/2 r1/2
+        bar 5: 1/2 r1/2
+
+        """,
+    }
+  })
+}
+
+test "a repeat has its bar's dots, tuplets and ties" with scenarios {
+  piece = """
+    time 6/8 = 3/8 + 3/8
+    pickup 1/8~ | 1/8. 1/16 1/8~ 1/8 3:2(1/16 1/16 1/16) 1/8 | % | 1/2. |
+
+    """
+
+  with_tool(() => {
+    expect run_command("", input: piece) == CommandResult {
+      stdout: """
+        bar 0 (pickup): 1/8~
+          tie: 1/8~1/8. is one sound of 5/16, ending in bar 1
+        bar 1: [1/8. 1/16 1/8~] [1/8 3:2(1/16 1/16 1/16) 1/8]
+          tie: 1/8~1/8 is one sound of 1/4
+        bar 2: [1/8. 1/16 1/8~] [1/8 3:2(1/16 1/16 1/16) 1/8]
+          tie: 1/8~1/8 is one sound of 1/4
+        bar 3: 1/2.
+
+        """,
+    }
+  })
+}
+
+test "a tie on a bar's last note is repeated" with scenarios {
+  with_tool(() => {
+    expect run_command("", input: two_four + "1/2~ | % | % | 1/4 r1/4 |\n") == CommandResult {
+      stdout: """
+        bar 1: 1/2~
+          tie: 1/2~1/2~1/2~1/4 is one sound of 7/4, ending in bar 4
+        bar 2: 1/2~
+        bar 3: 1/2~
+        bar 4: 1/4 r1/4
+
+        """,
+    }
+  })
+}
+
+test "an overfull repeat is reported under its own number, at the typed note" with scenarios {
+  files: List<(Str, [u8])> = [("a.rhythm", two_four + "1/8 1/8 1/4. |\n% | 1/2 |\n")]
+  scenarios.run(main, autostart: false, files: files, () => {
+    expect run_command("a.rhythm") == CommandResult {
+      exit_code: 1,
+      stdout: "bar 1 (overfull): [1/8 1/8] 1/4.\nbar 2 (overfull): [1/8 1/8] 1/4.\nbar 3: 1/2\n",
+      stderr: """
+        a.rhythm:2:9: bar 1 is overfull: this note exceeds 2/4 by 1/8
+          1/8 1/8 1/4. |
+                  ^^^^
+        a.rhythm:2:9: bar 2 is overfull: this note exceeds 2/4 by 1/8
+          1/8 1/8 1/4. |
+                  ^^^^
+
+        """,
+    }
+  })
+}
+
+test "a pickup's mark isn't repeated" with scenarios {
+  with_tool(() => {
+    expect run_command("", input: two_four + "pickup 1/4 | % | 1/2 |\n") == CommandResult {
+      exit_code: 1,
+      stdout: "bar 0 (pickup): 1/4\nbar 1 (short): 1/4\nbar 2: 1/2\n",
+      stderr: """
+        <stdin>:2:8: bar 1 is 1/4 short of 2/4
+          pickup 1/4 | % | 1/2 |
+                 ^^^
+
+        """,
+    }
+  })
+}
+
+test "a misplaced repeat sign is a mistake of syntax" with scenarios {
+  (music, column, message) = each(
+    ("| % | 1/2 |", 3, "there's no bar to repeat"),
+    ("1/4 1/4 | % 1/4 |", 11, "a repeat sign has to be alone in its bar"),
+  )
+
+  with_tool(() => {
+    expect run_command(each("", "--respell"), input: "{two_four}{music}\n") == CommandResult {
+      exit_code: 1,
+      stderr: "<stdin>:2:{column}: {message}\n  {music}\n  {" ".repeat(column - 1)}^\n",
+    }
+  })
+}
+
+test "respelling prints a repeat sign as it is" with scenarios {
+  expect_respelled(
+    two_four + "1/8 3/8 |  % | %  # 3 times\n| r1/2 |%| 5/16 3/16 |\n",
+    two_four + "1/8 1/8~ 1/4 |  % | %  # 3 times\n| r1/2 |%| 1/4~ 1/16 1/8. |\n",
+  )
+}

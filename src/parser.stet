@@ -60,6 +60,14 @@ pub fn parse(tokens: [Token]) -> List<Bar> {
 
     if parser.eat("time") {
       meter = Frozen.of(parser.meter())
+    } else if parser.peek() is some(sign) and parser.eat("%") {
+      previous = parser.bar_to_repeat(sign, bars)
+      bars.push(Bar {
+        number: previous.number + 1,
+        meter,
+        notes: previous.notes,
+        repeat_sign: sign,
+      })
     } else {
       mark = parser.mark()
       number = next_bar_number(bars, mark)
@@ -95,6 +103,22 @@ fn next_bar_number(earlier: [Bar], mark: Mark?) -> Int {
 fn Parser.mark(edit self) -> Mark? {
   if @eat("pickup") { :pickup } else if @eat("partial") { :partial } else { none }
 }
+
+// Returns the bar that a "%" stands for, once that sign has been read at the start of its own bar.
+// A tie on its last note is repeated too, so that one stays waiting.
+fn Parser.bar_to_repeat(self, sign: Token, earlier: [Bar]) -> read Bar {
+  if not @is_at_end_of_bar() { fail not_alone(sign) }
+  previous = earlier.last() else fail Problem { at: sign, message: "there's no bar to repeat" }
+  first = previous.notes[0]
+  if first.is_rest and @tie is not none { fail tied_rest(first.token) }
+  previous
+}
+
+fn not_alone(sign: Token) -> Problem {
+  Problem { at: sign, message: "a repeat sign has to be alone in its bar" }
+}
+
+fn tied_rest(rest: Token) -> Problem { Problem { at: rest, message: "a rest can't be tied" } }
 
 // Reads what follows the word "time", as in "7/8 = 2/8 + 2/8 + 3/8". It all has to be on that line,
 // or one that's unfinished would take the next line's first note as a beat.
@@ -176,7 +200,7 @@ fn Parser.note(edit self) -> Note {
     fail Problem { at: token, message: "\"{token.text}\" can only come at the start of a bar" }
   }
 
-  written = parse_length(token.text.trim_prefix("r")) else fail @expected(wanted)
+  written = parse_length(token.text.trim_prefix("r")) else fail @expected_note(wanted)
   @position += 1
   is_rest = token.text.starts_with("r")
   scale = @scale()
@@ -188,9 +212,7 @@ fn Parser.note(edit self) -> Note {
   @tie = if @peek() is some(tie) and @eat("~") { tie } else { none }
   closes += @close_tuplets()
   is_tied = @tie is not none
-  if is_rest and (was_tied or is_tied) {
-    fail Problem { at: token, message: "a rest can't be tied" }
-  }
+  if is_rest and (was_tied or is_tied) { fail tied_rest(token) }
 
   note = Note { token, is_rest, is_tied, written, scale, depth, opens, closes }
   prove notation.is_written_at(note, @tokens, at)
@@ -311,6 +333,12 @@ fn Parser.expected(self, wanted: Str) -> Problem {
   }
 
   Problem { at: @end_of_previous(), message: "expected {wanted}, but the piece ends here" }
+}
+
+// A "%" that stands where a note should, or after a tie that does, shares its bar with something.
+fn Parser.expected_note(self, wanted: Str) -> Problem {
+  next = @tokens.get(if @is_at("~") { @position + 1 } else { @position })
+  if next is some(sign) and sign.text == "%" { not_alone(sign) } else { @expected(wanted) }
 }
 
 // Fails if the next token is on a later line. If there's none, it's the piece that ends here.

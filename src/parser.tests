@@ -161,3 +161,48 @@ test "a tie needs a note on each side" {
   expect mistake(two_four + each("1/2 |~ 1/2", "1/4 ~~ 1/4"))
     == "2:6: expected a note such as 1/8, or a rest such as r1/8, but found \"~\""
 }
+
+test "a repeat sign stands for the bar before it, even if that's another" {
+  expect lengths("1/2 | 1/8. r1/16 3:2(1/8 1/4) | % ||%\n| 1/2 |%")
+    == "1/2 | {"3/16 1/16 1/12 1/6 | ".repeat(3)}1/2 | 1/2"
+}
+
+test "a repeat takes the next number and the latest meter, and no mark" {
+  bars = bars_of(two_four + "pickup 1/4 | % | partial 1/4 | time 1/4 = 1/4 % | %")
+  expect bars.map(bar => "{bar.number} {bar.meter.name} {bar.mark?.name else "-"}").join(", ")
+    == "0 2/4 pickup, 1 2/4 -, 2 2/4 partial, 3 1/4 -, 4 1/4 -"
+}
+
+test "a repeat sign needs a bar before it" {
+  before = each("", "| ", "|| time 1/4 = 1/4 ")
+  expect mistake(two_four + before + each("%", "% | 1/2", "%|%"))
+    == "2:{before.size + 1}: there's no bar to repeat"
+}
+
+test "a repeat sign that shares its bar is blamed, whether or not there's a bar to repeat" {
+  earlier = each("1/2 |", "1/2 | % |", "")
+  for before in ["1/4", "r1/4 ", "1/4~", "~", "3:2(", "3:2(1/4) ", "pickup ", "partial 1/4 "] {
+    for after in ["", " | 1/2", ")", " %"] {
+      expect mistake("{two_four}{earlier}\n{before}%{after}")
+        == "3:{before.size + 1}: a repeat sign has to be alone in its bar"
+    }
+  }
+
+  for after in ["1/4", "\nr1/4", "~ | 1/2", " 3:2(1/4)", " pickup", "%", " % %", ".", "\ntime"] {
+    expect mistake("{two_four}{earlier}\n%{after}")
+      == "3:1: a repeat sign has to be alone in its bar"
+  }
+}
+
+test "a mistake that comes ahead of a repeat sign is reported first" {
+  expect mistake(two_four + "1/2 | 4 %")
+    == "2:7: expected a note such as 1/8, or a rest such as r1/8, but found \"4\""
+  expect mistake(two_four + "1/2 | time 2/4 = 1/4 + %")
+    == "2:24: expected the length of a beat, such as 1/4, but found \"%\""
+}
+
+test "a repeated tie needs a note on each side" {
+  expect mistake(two_four + "r1/4 1/4~ | % | 1/2") == "2:1: a rest can't be tied"
+  expect mistake(two_four + "1/2~ | % | r1/2") == "2:12: a rest can't be tied"
+  expect mistake(two_four + "1/2~ | %" + each("", " | % |")) == "2:4: this tie has no note after it"
+}

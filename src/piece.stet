@@ -64,8 +64,14 @@ pub fn Note.can_be_beamed(self) -> Bool {
 // Only a marked bar may be short. A pickup lacks its beginning, and a partial bar its end.
 pub type Mark = pickup | partial
 
-pub data Bar { number: Int, meter: Frozen<Meter>, mark: Mark?, notes: List<Note> }
-  where notes.size > 0
+// A bar that's written as "%" has the notes of the bar before it, with the tokens that were typed.
+pub data Bar {
+  number: Int,
+  meter: Frozen<Meter>,
+  mark: Mark? = none,
+  notes: List<Note>,
+  repeat_sign: Token? = none,
+} where notes.size > 0
 
 // All of a piece's notes and rests, in order.
 pub spec fn notes_of(bars: [Bar]) -> [Note] { bars.flat_map(bar => bar.notes) }

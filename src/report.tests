@@ -135,3 +135,23 @@ test "of two tied notes, the one that passes the bar line is blamed" {
     == "bar 1 (overfull): 1/2~ 1/8;   tie: 1/2~1/8 is one sound of 5/8; "
       + "2:6: bar 1 is overfull: this note exceeds 2/4 by 1/8"
 }
+
+test "a tie that leads into a bar isn't repeated with it" {
+  expect checked(two_four + "1/2~ | 1/4 1/4 | %")
+    == "bar 1: 1/2~;   tie: 1/2~1/4 is one sound of 3/4, ending in bar 2; "
+      + "bar 2: 1/4 1/4; bar 3: 1/4 1/4"
+}
+
+test "a repeat's beams never cross its own beats, after a change of time or a pickup" {
+  expect checked(three_four + "1/8 ".repeat(6) + "| time 6/8 = 3/8 + 3/8 %")
+    == "bar 1: [1/8 1/8] [1/8 1/8] [1/8 1/8]; bar 2: [1/8 1/8 1/8] [1/8 1/8 1/8]"
+  expect checked(two_four + "pickup 1/8 1/8 1/8 | %")
+    == "bar 0 (pickup): 1/8 [1/8 1/8]; bar 1 (short): [1/8 1/8] 1/8; "
+      + "2:16: bar 1 is 1/8 short of 2/4"
+}
+
+test "a repeat is checked against its own meter" {
+  expect checked(three_four + "1/2 1/4 |\n{two_four}% |\n{three_four}%")
+    == "bar 1: 1/2 1/4; bar 2 (overfull): 1/2 1/4; bar 3: 1/2 1/4; "
+      + "2:5: bar 2 is overfull: this note exceeds 2/4 by 1/4"
+}

@@ -98,6 +98,9 @@ fn changes_to(bar: Bar) -> Changes {
   timeline = Timeline(bar)
   if report.fill_problem(bar, timeline) is some(problem) { return Changes { problems: [problem] } }
 
+  // A repeat's notes are replaced or reported just once, for the bar in which they were typed.
+  if bar.repeat_sign is not none { return Changes {} }
+
   var changes = Changes {}
   spellings = spelling.of_bar(bar, timeline)
   for at, spelled in spellings {

@@ -40,3 +40,16 @@ test "each mistake is reported in order, at its place in the input" {
 test "nothing is printed after a mistake of syntax" {
   expect respelled("2/4 | 1/12 | 1/2~") == "; 2:17: this tie has no note after it"
 }
+
+test "a note that can't be respelled is reported once, however often it's repeated" {
+  expect respelled("1/12 1/6 2/8 | % | %")
+    == "1/12 1/6 1/4 | % | %"
+      + "; 2:1: bar 1: this note can't be respelled; 2:6: bar 1: this note can't be respelled"
+}
+
+test "a repeat that's filled wrongly is reported, and only a typed bar that passes is respelled" {
+  expect respelled("pickup 2/8 | %") == "pickup 1/4 | %; 2:8: bar 1 is 1/4 short of 2/4"
+  expect respelled("2/8 | % | time 1/4 = 1/4 %")
+    == "2/8 | % | time 1/4 = 1/4 %"
+      + "; 2:1: bar 1 is 1/4 short of 2/4; 2:1: bar 2 is 1/4 short of 2/4"
+}
