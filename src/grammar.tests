@@ -19,6 +19,7 @@ table Word | spelling: Str | quarters: Int = 0 {
   time     | "time"
   equals   | "="
   plus     | "+"
+  repeat   | "%"
   newline  | "\n"
 }
 
@@ -93,13 +94,17 @@ fn Grammar.items(edit self, edit places: List<Int>) {
 
 fn Grammar.piece(edit self) -> List<Text> {
   @skip_newlines()
-  var meter = @meter(), bars = List<Text>()
+  var meter = @meter(), bars = List<Text>(), places = List<Int>()
   while @next() is some(word) {
     if word == :time {
       meter = @meter()
+    } else if @accept(:repeat) {
+      if bars.is_empty() or @next() is not none | some(:line) { fail Refused {} }
+      if @is_tied and @words[places[0]] == :rest { fail Refused {} }
+      bars.push("{meter}  {places}")
     } else if not @accept(:line) {
       mark = if @accept(:pickup) or @accept(:partial) { word.spelling } else { "" }
-      var places = List<Int>()
+      places.clear()
       @items(edit places)
       bars.push("{meter} {mark} {places}")
     }
@@ -161,8 +166,11 @@ fn with_slip(take words: List<Word>, at: Int, slip: Slip) -> List<Word> {
 const sample_in_lines = "time 1/2 = 1/4 + 1/4 \n 1/4 1/4 | \n time 1/2 = 1/2 \n \n 1/2 \n ~ | "
   + "partial \n 3:2 \n ( 1/4 \n ) | time 1/4 = 1/4 \n 1/4 | 1/4"
 
+const sample_with_repeats = "time 1/2 = 1/2 pickup 1/4 ~ | % | | % \n | 1/4 3:2 ( r1/4 1/2 ) | "
+  + "time 1/4 = 1/4 % | r1/4 1/4 | \n % | 1/4 | %"
+
 test "every single slip in a piece is judged as the grammar says" {
-  (piece, bar_count) = each((sample, 4), (sample_in_lines, 5))
+  (piece, bar_count) = each((sample, 4), (sample_in_lines, 5), (sample_with_repeats, 9))
   words = words_of(piece)
   expect parser.parse(Source(piece).tokens()).size == bar_count
   for at in 0..=words.size {
@@ -191,7 +199,7 @@ test "a piece is judged as the grammar says, wherever its lines end" (places: Pl
 }
 
 test "several slips are judged as the grammar says" (slips: List<(u8, Slip)>) {
-  var words = words_of(sample)
+  var words = words_of(each(sample, sample_with_repeats))
   for (place, slip) in slips {
     words = with_slip(words, Int(place) % (words.size + 1), slip)
     compare(words)

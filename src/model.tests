@@ -32,8 +32,17 @@ type Opens = List<Ratio> where it.size <= 2
 type Closes = Int where 0 <= it <= 2
 
 // If `is_topped_up`, a bar that has room gets a last note that fills it.
-data DrawnBar { beats: List<Eighths>, start: Start, notes: List<DrawnNote>, is_topped_up: Bool }
-  where beats.size > 0 and notes.size > 0
+data DrawnBar {
+  beats: List<Eighths>,
+  start: Start,
+  notes: List<DrawnNote>,
+  is_topped_up: Bool,
+  repeats: List<Repeat>,
+} where beats.size > 0 and notes.size > 0 and repeats.size <= 2
+
+// A "%" that follows a bar, and the beats of any time signature that comes between them.
+type Repeat = in_same_time | in_new_time(Beats)
+type Beats = List<Eighths> where it.size > 0
 
 // `first` and `last` are the positions of its notes in the bar.
 data ModelTuplet { ratio: Ratio, first: Int, last: Int }
@@ -53,6 +62,7 @@ data ModelBar {
   start: Start,
   notes: List<ModelNote>,
   tuplets: List<ModelTuplet>,
+  repeat: Repeat? = none,
 }
 
 fn shown(ticks: Int) -> Text { "{ticks / ticks.gcd(whole)}/{whole / ticks.gcd(whole)}" }
@@ -108,7 +118,7 @@ fn model_bars(drawn: [DrawnBar]) -> List<ModelBar> {
   var bars = List<ModelBar>()
   for at, bar in drawn {
     number = if drawn[0].start == :pickup { at } else { at + 1 }
-    beats = bar.beats.map(eighths => eighths * whole / 8)
+    beats = in_ticks(bar.beats)
     tuplets = model_tuplets(bar)
     bars.push(ModelBar {
       number,
@@ -122,6 +132,7 @@ fn model_bars(drawn: [DrawnBar]) -> List<ModelBar> {
   // A tie to a rest or to nothing is refused, which the parser's tests cover.
   var can_tie = false
   for index in reverse 0..bars.size {
+    if drawn[index].repeats.size > 0 and bars[index].notes[0].is_rest { can_tie = false }
     for at in reverse 0..bars[index].notes.size {
       edit note = bars[index].notes[at]
       note.is_tied = note.is_tied and can_tie
@@ -129,8 +140,25 @@ fn model_bars(drawn: [DrawnBar]) -> List<ModelBar> {
     }
   }
 
+  with_repeats(bars, drawn)
+}
+
+// A repeat is the bar before it played again, under the next number and without its mark.
+fn with_repeats(typed: [ModelBar], drawn: [DrawnBar]) -> List<ModelBar> {
+  var bars = List<ModelBar>()
+  for at, bar in typed {
+    bars.push(ModelBar { ..bar, number: typed[0].number + bars.size })
+    for repeat in drawn[at].repeats {
+      before = bars[bars.size - 1]
+      beats = if repeat is :in_new_time(eighths) { in_ticks(eighths) } else { before.beats }
+      bars.push(ModelBar { ..before, number: before.number + 1, beats, start: :unmarked, repeat })
+    }
+  }
+
   bars
 }
+
+fn in_ticks(beats: [Eighths]) -> List<Int> { beats.map(eighths => eighths * whole / 8) }
 
 // `first` and `last` are the ends of the note's beam, and both are `at` if it has none. The
 // brackets go inside the tuplets that hold the whole beam, and outside the others.
@@ -164,8 +192,12 @@ fn ModelBar.room(self) -> Int { @beats.sum() - @ticks_of_first(@notes.size) }
 // The meter has a line to itself, and so does each note, so a problem's line says who's blamed.
 fn ModelBar.source(self) -> Text {
   mark = if @start == :unmarked { "" } else { @start.name }
-  notes = @unbeamed().join("\n")
-  "time {@name()} = {@beats.map(beat => shown(beat)).join(" + ")} {mark}\n{notes} |\n"
+  meter = "time {@name()} = {@beats.map(beat => shown(beat)).join(" + ")}"
+  match @repeat {
+    none => "{meter} {mark}\n{@unbeamed().join("\n")} |\n"
+    some(:in_same_time) => "% |\n"
+    some(:in_new_time(_)) => "{meter} % |\n"
+  }
 }
 
 fn ModelBar.is_beamed_to_next(self, at: Int) -> Bool {
@@ -238,12 +270,14 @@ test "the report matches the model's" (first: DrawnBar, others: List<DrawnBar>) 
   bars = model_bars([first] + others)
   checked = report.check(Source(bars.map(bar => bar.source()).join("")))
 
-  var lines = List<Text>(), problems = List<Text>(), meter_line = 1
+  var lines = List<Text>(), problems = List<Text>(), line_number = 1, meter_line = 1
   for bar in bars {
+    // A repeat's mistake is reported at the note that was typed.
+    if bar.repeat is none { meter_line = line_number }
     lines.push(bar.beamed())
     lines.append(tie_lines(bars, bar.number))
     if bar.problem(meter_line) is some(problem) { problems.push(problem) }
-    meter_line += bar.notes.size + 1
+    line_number += bar.source().count("\n")
   }
 
   expect checked.listing.lines().map(line => Text(line)) == lines
