@@ -159,14 +159,17 @@ fn ModelNote.line(self, names: [Text]) -> Text {
 // The meter has a line to itself, and so does each note, so a problem's line says who's blamed.
 data ModelPiece { input: Text = "", output: Text = "", problems: List<Text> = [] }
 
-fn ModelPiece.add(edit self, bar: ModelBar, number: Int) {
+fn ModelPiece.begin(edit self, bar: ModelBar, number: Int) {
   beats = bar.beats.map(beat => "{beat}/{whole}").join(" + ")
   mark = if bar.start == :unmarked { "" } else { bar.start.name }
   meter = "time {bar.beats.sum()}/{whole} = {beats} {mark}\n"
   @input.add(meter)
   @output.add(meter)
   if not bar.passes() { @problems.push("bar {number} is filled wrongly") }
+}
 
+fn ModelPiece.add(edit self, bar: ModelBar, number: Int) {
+  @begin(bar, number)
   for at, note in bar.notes {
     @input.add(note.line(note.written()))
     if not bar.passes() or (note.kind == :rest and note.ticks == bar.beats.sum()) {
@@ -193,10 +196,36 @@ fn model_piece(drawn: [DrawnBar]) -> ModelPiece {
   piece
 }
 
+// A "%" keeps the beats of the bar before it, or changes them.
+type Repeat = in_same_time | in_new_time(first: Length, second: Length)
+
+data RepeatedBar { typed: DrawnBar, repeats: List<Repeat> } where repeats.size <= 3
+
+type RepeatedBars = List<RepeatedBar> where 1 <= it.size <= 6
+
+// A "%" is printed as it is, and is only reported if it's filled wrongly.
+fn model_piece_with_repeats(drawn: [RepeatedBar]) -> ModelPiece {
+  var piece = ModelPiece {}, number = if drawn[0].typed.start == :pickup { 0 } else { 1 }
+  for group in drawn {
+    var bar = model_bar(group.typed)
+    piece.add(bar, number)
+    number += 1
+    bar.start = :unmarked
+    for repeat in group.repeats {
+      if repeat is :in_new_time(first, second) { bar.beats = [first.ticks, second.ticks] }
+      piece.begin(bar, number)
+      piece.input.add("% |\n")
+      piece.output.add("% |\n")
+      number += 1
+    }
+  }
+
+  piece
+}
+
 fn respelled(bytes: [u8]) -> Respelled { respelling.respell(Source(bytes), bytes) }
 
-test "the respelling matches the model's" (first: DrawnBar, others: DrawnBars) {
-  piece = model_piece([first] + others)
+fn expect_as_modeled(piece: ModelPiece) {
   result = respelled(piece.input)
   expect result.piece.utf8_lossy() == piece.output
 
@@ -205,6 +234,14 @@ test "the respelling matches the model's" (first: DrawnBar, others: DrawnBars) {
     (bar, reason) = problem.message.cut_text(" is ")
     if reason is none { "{problem.at.line}: {problem.message}" } else { "{bar} is filled wrongly" }
   })
+}
+
+test "the respelling matches the model's" (first: DrawnBar, others: DrawnBars) {
+  expect_as_modeled(model_piece([first] + others))
+}
+
+test "the respelling of a piece with repeats matches the model's" (drawn: RepeatedBars) {
+  expect_as_modeled(model_piece_with_repeats(drawn))
 }
 
 // Lists when each sound starts and ends, and when each bar does.
@@ -235,6 +272,15 @@ test "respelling its own output changes nothing" (first: DrawnBar, others: Drawn
   expect twice.piece == once.piece
   expect twice.problems.map(problem => problem.message)
     == once.problems.map(problem => problem.message)
+}
+
+test "respelling keeps the music of a repeat, and a second run changes nothing" (
+  drawn: RepeatedBars,
+) {
+  input = model_piece_with_repeats(drawn).input
+  once = respelled(input).piece
+  expect music_of(once) == music_of(input)
+  expect respelled(once).piece == once
 }
 
 fn ticks_of(length: Fraction) -> Int {
