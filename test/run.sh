@@ -51,6 +51,17 @@ cmp not-to-respell out
 expect_exit 0 deep-tuplets --respell
 cmp deep-tuplets out
 
+# One sound is tied through 100,000 repeats.
+{ piece 1 '1/2~ |'; piece 100000 '%|' | tail -n 1; echo '1/2'; } > many-repeats
+expect_exit 0 many-repeats
+expect_count 100002 out ': 1/2~'  # The tie's line has one too.
+expect_count 1 out 'is one sound of 50001/1, ending in bar 100002'
+
+{ piece 1 '1/12 5/12 |'; piece 100000 '%|' | tail -n 1; } > repeats-to-respell
+expect_exit 1 repeats-to-respell --respell
+expect_count 2 err "this note can't be respelled"
+cmp repeats-to-respell out
+
 # One note covers 100,000 beats, and then each of 100,000 notes covers one.
 awk 'BEGIN {
   printf "time 100000/4 = 1/4"; for (i = 1; i < 100000; i++) printf " + 1/4"
