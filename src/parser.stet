@@ -71,7 +71,7 @@ pub fn parse(tokens: [Token]) -> List<Bar> {
     } else {
       mark = parser.mark()
       number = next_bar_number(bars, mark)
-      bars.push(Bar { number, meter, mark, notes: parser.notes() })
+      bars.push(Bar { number, meter, mark, notes: Frozen.of(parser.notes()) })
     }
   }
 

@@ -64,12 +64,13 @@ pub fn Note.can_be_beamed(self) -> Bool {
 // Only a marked bar may be short. A pickup lacks its beginning, and a partial bar its end.
 pub type Mark = pickup | partial
 
-// A bar that's written as "%" has the notes of the bar before it, with the tokens that were typed.
+// A bar that's written as "%" shares the notes of the bar before it, with the tokens that were
+// typed.
 pub data Bar {
   number: Int,
   meter: Frozen<Meter>,
   mark: Mark? = none,
-  notes: List<Note>,
+  notes: Frozen<List<Note>>,
   repeat_sign: Token? = none,
 } where notes.size > 0
 
