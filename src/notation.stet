@@ -43,6 +43,14 @@ pub spec fn none_is_lost(notes: [Note], tokens: [Token], start: Int, end: Int) -
   }
 }
 
+// The repeat signs that come before this position, in order.
+pub spec fn repeat_signs_before(tokens: [Token], at: Int) -> [Token] {
+  if at < 1 or at > tokens.size { return [] }
+
+  earlier = repeat_signs_before(tokens, at - 1)
+  if tokens[at - 1].text == "%" { earlier + [tokens[at - 1]] } else { earlier }
+}
+
 // Says whether a tie comes at this position, or right after the tuplets that end there.
 pub spec fn is_tie_next(tokens: [Token], at: Int) -> Bool {
   decreases tokens.size - at

@@ -25,6 +25,8 @@ spec fn Parser.tracks_tuplets(self) -> Bool {
     and every at, tuplet in @tuplets { tuplet.scale.value() == rational.product(around[..=at]) }
 }
 
+spec fn Parser.signs_read(self) -> [Token] { notation.repeat_signs_before(@tokens, @position) }
+
 pub fn parse(tokens: [Token]) -> List<Bar> {
   claim if succeeds {
     every bar in result { is_read_from(bar, tokens) }
@@ -37,6 +39,12 @@ pub fn parse(tokens: [Token]) -> List<Bar> {
 
   // No note or rest is lost, unless it follows "time" on the same line.
   claim if succeeds { none_is_lost(notes_of(result), tokens, 0, tokens.size) }
+
+  // Each "%" is one bar, in order, which plays the bar before it again. No other bar is a repeat.
+  claim if succeeds {
+    piece.repeat_signs_of(result) == notation.repeat_signs_before(tokens, tokens.size)
+      and piece.repeats_are_exact(result)
+  }
 
   // These come first, since the mistakes that one leads to make no sense if you can't see it.
   for token in tokens {
@@ -54,6 +62,7 @@ pub fn parse(tokens: [Token]) -> List<Bar> {
     invariant meter.length.value() == notation.length_of(meter.name)
     invariant (parser.tie is not none) == ends_with_tie(notes_of(bars))
     invariant none_is_lost(notes_of(bars), tokens, 0, parser.position)
+    invariant piece.repeat_signs_of(bars) == parser.signs_read() and piece.repeats_are_exact(bars)
 
     // Bar lines with nothing between them count as one.
     if parser.eat("|") { continue }
@@ -126,6 +135,7 @@ fn Parser.meter(edit self) -> Meter {
   proved require @tracks_tuplets()
   proved require @position > 0 and @tokens[@position - 1].text == "time"
   claim if succeeds { @tracks_tuplets() }
+  claim if succeeds { @signs_read() == old @signs_read() }
   claim if succeeds { result.length.value() == notation.length_of(result.name) }
 
   // It takes nothing from a later line.
@@ -153,6 +163,7 @@ fn Parser.meter(edit self) -> Meter {
 fn Parser.notes(edit self) -> List<Note> {
   proved require @tracks_tuplets()
   claim if succeeds { @tracks_tuplets() }
+  claim if succeeds { @signs_read() == old @signs_read() }
   claim if succeeds {
     every note in result { is_written_in(note, @tokens) }
   }
@@ -187,6 +198,7 @@ fn Parser.notes(edit self) -> List<Note> {
 fn Parser.note(edit self) -> Note {
   proved require @tracks_tuplets()
   claim if succeeds { @tracks_tuplets() }
+  claim if succeeds { @signs_read() == old @signs_read() }
   claim if succeeds { is_written_in(result, @tokens) }
   claim if succeeds { none_is_lost([result], @tokens, old @position, @position) }
   claim if succeeds { (@tie is not none) == result.is_tied }
@@ -223,6 +235,7 @@ fn Parser.note(edit self) -> Note {
 fn Parser.open_tuplets(edit self) -> List<Text> {
   proved require @tracks_tuplets()
   claim if succeeds { @tracks_tuplets() }
+  claim if succeeds { @signs_read() == old @signs_read() }
   claim if succeeds {
     every at in old @position..@position { not @tokens[at].text.has('/') }
   }
@@ -245,6 +258,7 @@ fn Parser.open_tuplets(edit self) -> List<Text> {
 fn Parser.close_tuplets(edit self) -> Size {
   proved require @tracks_tuplets()
   claim if succeeds { @tracks_tuplets() }
+  claim if succeeds { @signs_read() == old @signs_read() }
   claim if succeeds { @is_at("~") == notation.is_tie_next(@tokens, old @position) }
   claim if succeeds {
     every at in old @position..@position { @tokens[at].text == ")" }
@@ -268,6 +282,7 @@ fn Parser.scale(self) -> Fraction { @tuplets.last()?.scale else Fraction(1, 1) }
 fn Parser.length(edit self, wanted: Str) -> (Token, Fraction) {
   proved require @tracks_tuplets()
   claim if succeeds { @tracks_tuplets() }
+  claim if succeeds { @signs_read() == old @signs_read() }
   claim if succeeds { result.1.value() == notation.length_of(result.0.text) }
 
   @stay_on_line(wanted)

@@ -77,6 +77,20 @@ pub data Bar {
 // All of a piece's notes and rests, in order.
 pub spec fn notes_of(bars: [Bar]) -> [Note] { bars.flat_map(bar => bar.notes) }
 
+// Each "%" has just the notes and rests of the bar before it, with the next number and no mark.
+pub spec fn repeats_are_exact(bars: [Bar]) -> Bool {
+  every at, bar in bars {
+    if bar.repeat_sign is not none {
+      at > 0
+        and bar.notes == bars[at - 1].notes
+        and bar.number == bars[at - 1].number + 1
+        and bar.mark is none
+    }
+  }
+}
+
+pub spec fn repeat_signs_of(bars: [Bar]) -> [Token] { bars.filter_map(bar => bar.repeat_sign) }
+
 pub spec fn ends_with_tie(notes: [Note]) -> Bool {
   notes.size > 0 and notes[notes.size - 1].is_tied
 }

@@ -57,12 +57,14 @@ data Changes { replacements: List<Replacement> = [], problems: List<Problem> = [
 
 spec data AllChanges { by_bar: [Changes] }
 
-// A bar that doesn't pass is only reported. In any other, each note has a spelling that suits it,
-// and is replaced or reported, in order, as that says.
+// A bar that doesn't pass is only reported, and a repeat that does is left alone. In any other,
+// each note has a spelling that suits it, and is replaced or reported, in order, as that says.
 spec fn Changes.are_right_for(self, bar: Bar) -> Bool {
   if not rules.passes(bar) {
     return @replacements.size == 0 and @problems.size == 1 and wording.explains(@problems[0], bar)
   }
+
+  if bar.repeat_sign is not none { return @replacements.size == 0 and @problems.size == 0 }
 
   any spellings: List<Spelling> {
     spellings.size == bar.notes.size

@@ -96,3 +96,19 @@ pub spec fn sits_well(bar: Bar, start: Rational, end: Rational, is_rest: Bool) -
 pub spec fn is_whole_bar_rest(bar: Bar) -> Bool {
   bar.notes.size == 1 and bar.notes[0].is_rest and filled(bar).equals(length_of(bar))
 }
+
+// In the same meter, a repeat of a full bar passes. It's also beamed like the bar before it, unless
+// that's a short pickup, which lies differently against the beats.
+pub proof fn a_repeat_is_like_its_bar(bars: [Bar], index: Int) {
+  require piece.repeats_are_exact(bars), 0 < index < bars.size
+  require bars[index].repeat_sign is not none, bars[index].meter == bars[index - 1].meter
+
+  spec before = bars[index - 1]
+  spec repeat = bars[index]
+  claim passes(repeat) == filled(before).equals(length_of(before))
+  claim if before.mark != :pickup or not is_short(before) {
+    every at: Int {
+      is_beamed_to_next(repeat, at) == is_beamed_to_next(before, at)
+    }
+  }
+}
