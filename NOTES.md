@@ -1,10 +1,7 @@
 # Notes
 
 ## Open questions about the spec
-- **Should a `%` keep the square brackets of the bar that it repeats, even where its beats fall
-  differently?** That can happen after a change of `time`, or after a short pickup, whose mark isn't
-  repeated. The same brackets would then break rules 3 and 4 below, so here it's beamed by its own
-  beats. `1/8 1/8 1/8 1/8 1/8 1/8` has three beams in 3/4, and two when it's repeated in 6/8.
+None.
 
 ## Rules that must always hold
 1. A bar that I filled correctly always passes, however fine its dots and tuplets are, and one that
@@ -26,7 +23,8 @@
     rules say to leave it unchanged.
 12. Respelling its own output changes nothing.
 13. A `%` has just the notes and rests of the bar before it, each lasting just as long.
-14. A piece without a `%` gets the same answers as it did before there were repeat signs.
+14. A `pickup` that completes the `partial` before it shares its number, and every other bar after
+    the first takes the next number.
 
 ## Other rules
 - A mistake of syntax, including a bad tie or beats that don't add up, stops the check. Only the
@@ -45,7 +43,9 @@
   the mark.
 - A tuplet is a ratio, and its contents aren't counted, so `pickup 3:2(1/8 1/8)` passes.
 - A `time` that no bar follows is allowed, and has no effect.
-- A pickup that opens the piece is bar 0. Every other bar takes the next number, marked or not.
+- The first bar is bar 0 if it's a pickup, and otherwise bar 1.
+- A `pickup` completes a `partial` if it comes right after it, their meters are equally long, and
+  the two together fill exactly one bar. A `%` has no mark, so it's never either half.
 - Bar lines with nothing between them count as one, so a silent bar needs a rest.
 - A length is any fraction above zero, even one such as 1/5 that has no note shape. Rests, beats and
   the bar's length may be dotted too.
