@@ -34,6 +34,12 @@ pub fn Fraction.is_less_than(self, other: Fraction) -> Bool {
   @numerator.mul(other.denominator).compare(other.numerator.mul(@denominator)) < 0
 }
 
+pub fn Fraction.is_as_long_as(self, other: Fraction) -> Bool {
+  claim result == @value().equals(other.value())
+
+  not @is_less_than(other) and not other.is_less_than(self)
+}
+
 pub fn Fraction.times(self, other: Fraction) -> Fraction {
   claim result.numerator.value() == @numerator.value() * other.numerator.value()
   claim result.denominator.value() == @denominator.value() * other.denominator.value()

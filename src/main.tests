@@ -479,3 +479,75 @@ test "respelling prints a repeat sign as it is" with scenarios {
     two_four + "1/8 1/8~ 1/4 |  % | %  # 3 times\n| r1/2 |%| 1/4~ 1/16 1/8. |\n",
   )
 }
+
+test "a split bar counts once, in the listing and in messages" with scenarios {
+  music = "pickup 1/8 | 1/2 | partial 1/4. | pickup 1/8 | 1/4 1/4. |\n"
+  stderr = "<stdin>:2:52: bar 3 is overfull: this note exceeds 2/4 by 1/8\n"
+    + "  {music}  {" ".repeat(51)}^^^^\n"
+  with_tool(() => {
+    expect run_command("", input: two_four + music) == CommandResult {
+      exit_code: 1,
+      stdout: """
+        bar 0 (pickup): 1/8
+        bar 1: 1/2
+        bar 2 (partial): 1/4.
+        bar 2 (pickup): 1/8
+        bar 3 (overfull): 1/4 1/4.
+
+        """,
+      stderr,
+    }
+
+    expect run_command("--respell", input: two_four + music)
+      == CommandResult { exit_code: 1, stdout: two_four + music, stderr }
+  })
+}
+
+test "each half of a split bar has its own beams and tied sounds" with scenarios {
+  piece = """
+    time 3/4 = 1/4 + 1/4 + 1/4
+    partial 1/2~ |
+    time 6/8 = 3/8 + 3/8
+    pickup 1/8 1/8~ | 1/2. | % |
+
+    """
+
+  with_tool(() => {
+    expect run_command("", input: piece) == CommandResult {
+      stdout: """
+        bar 1 (partial): 1/2~
+          tie: 1/2~1/8 is one sound of 5/8
+        bar 1 (pickup): [1/8 1/8~]
+          tie: 1/8~1/2. is one sound of 7/8, ending in bar 2
+        bar 2: 1/2.
+        bar 3: 1/2.
+
+        """,
+    }
+  })
+}
+
+test "a pickup that doesn't complete a partial bar takes the next number" with scenarios {
+  piece = """
+    time 2/4 = 1/4 + 1/4
+    partial 1/4 | pickup 1/8 | partial 1/4. | pickup 1/4 | partial 1/4 |
+    time 3/4 = 1/4 + 1/4 + 1/4
+    pickup 1/2 | 1/2. |
+
+    """
+
+  with_tool(() => {
+    expect run_command("", input: piece) == CommandResult {
+      stdout: """
+        bar 1 (partial): 1/4
+        bar 2 (pickup): 1/8
+        bar 3 (partial): 1/4.
+        bar 4 (pickup): 1/4
+        bar 5 (partial): 1/4
+        bar 6 (pickup): 1/2
+        bar 7: 1/2.
+
+        """,
+    }
+  })
+}

@@ -79,8 +79,7 @@ pub fn parse(tokens: [Token]) -> List<Bar> {
       })
     } else {
       mark = parser.mark()
-      number = next_bar_number(bars, mark)
-      bars.push(Bar { number, meter, mark, notes: Frozen.of(parser.notes()) })
+      bars.push(next_bar(bars, meter, mark, Frozen.of(parser.notes())))
     }
   }
 
@@ -103,10 +102,19 @@ fn stray_character(token: Token) -> Problem? {
   }
 }
 
-// As in print, a pickup that opens the piece comes before bar 1.
-fn next_bar_number(earlier: [Bar], mark: Mark?) -> Int {
-  if earlier.last() is some(previous) { return previous.number + 1 }
-  if mark == :pickup { 0 } else { 1 }
+// As in print, a pickup that opens the piece comes before bar 1, and a split bar counts once.
+fn next_bar(
+  earlier: [Bar],
+  take meter: Frozen<Meter>,
+  mark: Mark?,
+  take notes: Frozen<List<Note>>,
+) -> Bar {
+  var bar = Bar { number: if mark == :pickup { 0 } else { 1 }, meter, mark, notes }
+  if earlier.last() is some(previous) {
+    bar.number = if bar.completes(previous) { previous.number } else { previous.number + 1 }
+  }
+
+  bar
 }
 
 fn Parser.mark(edit self) -> Mark? {

@@ -206,3 +206,23 @@ test "a repeated tie needs a note on each side" {
   expect mistake(two_four + "1/2~ | % | r1/2") == "2:12: a rest can't be tied"
   expect mistake(two_four + "1/2~ | %" + each("", " | % |")) == "2:4: this tie has no note after it"
 }
+
+fn numbers(music: Str) -> List<Int> { bars_of(two_four + music).map(bar => bar.number) }
+
+test "only a partial bar and then a pickup make a split bar" {
+  expect numbers("partial 1/4 || pickup 1/4 | pickup 1/4 | partial 1/4 | partial 1/4 | 1/4")
+    == [1, 1, 2, 3, 4, 5]
+  expect numbers("1/4 | pickup 1/4 | partial 1/4 | % | pickup 1/4") == [1, 2, 3, 4, 5]
+}
+
+test "the halves of a split bar add up exactly, by how long their notes and rests last" {
+  expect numbers("partial r1/4 3:2(1/8 1/8) | pickup 3:2(1/8)") == [1, 1]
+  expect numbers("partial 1/4 | pickup 3:2(1/4)") == [1, 2]
+  expect numbers("partial 1/4 | pickup 1/4 1/1{"0".repeat(40)}") == [1, 2]
+  expect numbers("partial 1/2 | pickup 1/2") == [1, 2]
+}
+
+test "a split bar's meters are equally long, so it's not enough to fill one of them" {
+  expect numbers("partial 1/4 | time 4/8 = 1/8 + 3/8 pickup 1/4") == [1, 1]
+  expect numbers("partial 1/4 | time 3/4 = 3/4 pickup {each("1/4", "1/2")}") == [1, 2]
+}

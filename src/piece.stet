@@ -28,7 +28,7 @@ pub fn Meter.of(take name: Text, take length: Fraction, take beats: List<Fractio
     total.value(),
     length.value(),
   )
-  if total.is_less_than(length) or length.is_less_than(total) { return none }
+  if not total.is_as_long_as(length) { return none }
   Meter { name, length, beats }
 }
 
@@ -73,6 +73,16 @@ pub data Bar {
   notes: Frozen<List<Note>>,
   repeat_sign: Token? = none,
 } where notes.size > 0
+
+// Says whether this is the second half of a bar that's split in two, and `before` is the first.
+pub fn Bar.completes(self, before: Bar) -> Bool {
+  if before.mark != :partial or @mark != :pickup { return false }
+
+  together = fraction.sum([before.filled(), @filled()])
+  before.meter.length.is_as_long_as(@meter.length) and together.is_as_long_as(@meter.length)
+}
+
+fn Bar.filled(self) -> Fraction { fraction.sum(@notes.map(note => note.duration())) }
 
 // All of a piece's notes and rests, in order.
 pub spec fn notes_of(bars: [Bar]) -> [Note] { bars.flat_map(bar => bar.notes) }

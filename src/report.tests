@@ -104,7 +104,14 @@ test "a pickup is beamed from the end of its bar, and a partial bar from the sta
 
 test "only an opening pickup is bar 0" {
   expect checked(two_four + "partial 1/4 | pickup 1/4")
-    == "bar 1 (partial): 1/4; bar 2 (pickup): 1/4"
+    == "bar 1 (partial): 1/4; bar 1 (pickup): 1/4"
+  expect checked(two_four + "1/2 | pickup 1/4") == "bar 1: 1/2; bar 2 (pickup): 1/4"
+}
+
+test "a repeat after a split bar has only the pickup, and the next number" {
+  expect checked(two_four + "partial 1/4. | pickup 1/8 | %")
+    == "bar 1 (partial): 1/4.; bar 1 (pickup): 1/8; bar 2 (short): 1/8; "
+      + "2:23: bar 2 is 3/8 short of 2/4"
 }
 
 test "a marked bar may be full, but not overfull" {
