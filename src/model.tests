@@ -57,7 +57,7 @@ data ModelNote {
 }
 
 data ModelBar {
-  number: Int,
+  number: Int = 0,
   beats: List<Int>,
   start: Start,
   notes: List<ModelNote>,
@@ -116,17 +116,10 @@ fn model_notes(bar: DrawnBar, tuplets: [ModelTuplet]) -> List<ModelNote> {
 
 fn model_bars(drawn: [DrawnBar]) -> List<ModelBar> {
   var bars = List<ModelBar>()
-  for at, bar in drawn {
-    number = if drawn[0].start == :pickup { at } else { at + 1 }
+  for bar in drawn {
     beats = in_ticks(bar.beats)
     tuplets = model_tuplets(bar)
-    bars.push(ModelBar {
-      number,
-      beats,
-      start: bar.start,
-      notes: model_notes(bar, tuplets),
-      tuplets,
-    })
+    bars.push(ModelBar { beats, start: bar.start, notes: model_notes(bar, tuplets), tuplets })
   }
 
   // A tie to a rest or to nothing is refused, which the parser's tests cover.
@@ -140,19 +133,36 @@ fn model_bars(drawn: [DrawnBar]) -> List<ModelBar> {
     }
   }
 
-  with_repeats(bars, drawn)
+  numbered(with_repeats(bars, drawn))
 }
 
-// A repeat is the bar before it played again, under the next number and without its mark.
+// A repeat is the bar before it played again, without its mark.
 fn with_repeats(typed: [ModelBar], drawn: [DrawnBar]) -> List<ModelBar> {
   var bars = List<ModelBar>()
   for at, bar in typed {
-    bars.push(ModelBar { ..bar, number: typed[0].number + bars.size })
+    bars.push(bar)
     for repeat in drawn[at].repeats {
       before = bars[bars.size - 1]
       beats = if repeat is :in_new_time(eighths) { in_ticks(eighths) } else { before.beats }
-      bars.push(ModelBar { ..before, number: before.number + 1, beats, start: :unmarked, repeat })
+      bars.push(ModelBar { ..before, beats, start: :unmarked, repeat })
     }
+  }
+
+  bars
+}
+
+// A pickup that takes up just the room that a partial bar left, in a meter of the same length,
+// isn't counted. Nor is one that opens the piece.
+fn numbered(take bars: List<ModelBar>) -> List<ModelBar> {
+  var count = 0
+  for at in 0..bars.size {
+    bar = bars[at]
+    fills_the_room = bars.get(at - 1) is some(before)
+      and before.start == :partial
+      and before.beats.sum() == bar.beats.sum()
+      and before.room() == bar.ticks_of_first(bar.notes.size)
+    if not (bar.start == :pickup and (at == 0 or fills_the_room)) { count += 1 }
+    bars[at].number = count
   }
 
   bars
@@ -247,13 +257,13 @@ fn ModelBar.problem(self, meter_line: Int) -> Text? {
   "{meter_line + @notes.size}: bar {@number} is {shown(@room())} short of {@name()}"
 }
 
-fn tie_lines(bars: [ModelBar], number: Int) -> List<Text> {
+fn tie_lines(bars: [ModelBar], index: Int) -> List<Text> {
   all = bars.flat_map(bar => bar.notes.map(note => (bar.number, note)))
+  number = bars[index].number
+  earlier = bars[..index].sum(bar => bar.notes.size)
   var lines = List<Text>()
-  for first, (begins_in, note) in all {
-    if begins_in != number or not note.is_tied or (first > 0 and all[first - 1].1.is_tied) {
-      continue
-    }
+  for first in earlier..earlier + bars[index].notes.size {
+    if not all[first].1.is_tied or (first > 0 and all[first - 1].1.is_tied) { continue }
 
     var last = first
     while all[last].1.is_tied { last += 1 }
@@ -266,16 +276,15 @@ fn tie_lines(bars: [ModelBar], number: Int) -> List<Text> {
   lines
 }
 
-test "the report matches the model's" (first: DrawnBar, others: List<DrawnBar>) {
-  bars = model_bars([first] + others)
+fn expect_as_modeled(bars: [ModelBar]) {
   checked = report.check(Source(bars.map(bar => bar.source()).join("")))
 
   var lines = List<Text>(), problems = List<Text>(), line_number = 1, meter_line = 1
-  for bar in bars {
+  for index, bar in bars {
     // A repeat's mistake is reported at the note that was typed.
     if bar.repeat is none { meter_line = line_number }
     lines.push(bar.beamed())
-    lines.append(tie_lines(bars, bar.number))
+    lines.append(tie_lines(bars, index))
     if bar.problem(meter_line) is some(problem) { problems.push(problem) }
     line_number += bar.source().count("\n")
   }
@@ -287,4 +296,42 @@ test "the report matches the model's" (first: DrawnBar, others: List<DrawnBar>) 
   unbeamed = checked.listing.replace("[", "").replace("]", "")
   expect unbeamed.lines().filter(line => line.starts_with("bar")).map(line => Text(line))
     == bars.map(bar => "{bar.heading()}: {bar.unbeamed().join(" ")}")
+}
+
+test "the report matches the model's" (first: DrawnBar, others: List<DrawnBar>) {
+  expect_as_modeled(model_bars([first] + others))
+}
+
+// Drawn bars seldom add up to one, so this cuts each that it can ahead of its last note. The second
+// half has the beats in reverse, and then any `extra` ones.
+fn split(whole_bars: [ModelBar], marks: (Start, Start), extra: [Eighths]) -> List<ModelBar> {
+  var bars = List<ModelBar>()
+  for at, bar in whole_bars {
+    last = bar.notes.size - 1
+    is_repeated = whole_bars.get(at + 1) is some(next) and next.repeat is not none
+    ends_in_tuplet = bar.tuplets.any(tuplet => tuplet.last == last)
+    if last == 0 or bar.repeat is not none or is_repeated or ends_in_tuplet {
+      bars.push(bar)
+      continue
+    }
+
+    beats = bar.beats.reversed() + in_ticks(extra)
+    bars.push(ModelBar { ..bar, start: marks.0, notes: copy bar.notes[..last] })
+    bars.push(ModelBar { beats, start: marks.1, notes: [bar.notes[last]], tuplets: [] })
+  }
+
+  numbered(bars)
+}
+
+type FewBars = List<DrawnBar> where 1 <= it.size <= 6
+
+test "the report on split bars, and on some that nearly are, matches the model's" (
+  drawn: FewBars,
+  marks: (Start, Start),
+  extra: Eighths,
+) {
+  bars = model_bars(drawn)
+  expect_as_modeled(split(bars, (:partial, :pickup), []))
+  expect_as_modeled(split(bars, (:partial, :pickup), [extra]))
+  expect_as_modeled(split(bars, marks, []))
 }

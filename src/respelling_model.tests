@@ -157,19 +157,36 @@ fn ModelNote.line(self, names: [Text]) -> Text {
 }
 
 // The meter has a line to itself, and so does each note, so a problem's line says who's blamed.
-data ModelPiece { input: Text = "", output: Text = "", problems: List<Text> = [] }
+data ModelPiece {
+  input: Text = "",
+  output: Text = "",
+  problems: List<Text> = [],
+  last_bar: ModelBar? = none,
+  number: Int = 0,  // This is the last bar's.
+}
 
-fn ModelPiece.begin(edit self, bar: ModelBar, number: Int) {
+// A pickup isn't counted if it opens the piece, or completes a partial bar.
+fn ModelPiece.counts(self, bar: ModelBar) -> Bool {
+  if bar.start != :pickup { return true }
+  before = @last_bar else return false
+  not (before.start == :partial
+    and before.beats.sum() == bar.beats.sum() == before.room() + bar.room())
+}
+
+fn ModelPiece.begin(edit self, bar: ModelBar) {
+  if @counts(bar) { @number += 1 }
+  @last_bar = bar
+
   beats = bar.beats.map(beat => "{beat}/{whole}").join(" + ")
   mark = if bar.start == :unmarked { "" } else { bar.start.name }
   meter = "time {bar.beats.sum()}/{whole} = {beats} {mark}\n"
   @input.add(meter)
   @output.add(meter)
-  if not bar.passes() { @problems.push("bar {number} is filled wrongly") }
+  if not bar.passes() { @problems.push("bar {@number} is filled wrongly") }
 }
 
-fn ModelPiece.add(edit self, bar: ModelBar, number: Int) {
-  @begin(bar, number)
+fn ModelPiece.add(edit self, bar: ModelBar) {
+  @begin(bar)
   for at, note in bar.notes {
     @input.add(note.line(note.written()))
     if not bar.passes() or (note.kind == :rest and note.ticks == bar.beats.sum()) {
@@ -179,7 +196,7 @@ fn ModelPiece.add(edit self, bar: ModelBar, number: Int) {
     } else {
       @output.add(note.line(note.written()))
       kind = if note.kind == :rest { "rest" } else { "note" }
-      @problems.push("{@input.count("\n")}: bar {number}: this {kind} can't be respelled")
+      @problems.push("{@input.count("\n")}: bar {@number}: this {kind} can't be respelled")
     }
   }
 
@@ -189,10 +206,7 @@ fn ModelPiece.add(edit self, bar: ModelBar, number: Int) {
 
 fn model_piece(drawn: [DrawnBar]) -> ModelPiece {
   var piece = ModelPiece {}
-  for at, bar in drawn {
-    piece.add(model_bar(bar), if drawn[0].start == :pickup { at } else { at + 1 })
-  }
-
+  for bar in drawn { piece.add(model_bar(bar)) }
   piece
 }
 
@@ -205,18 +219,16 @@ type RepeatedBars = List<RepeatedBar> where 1 <= it.size <= 6
 
 // A "%" is printed as it is, and is only reported if it's filled wrongly.
 fn model_piece_with_repeats(drawn: [RepeatedBar]) -> ModelPiece {
-  var piece = ModelPiece {}, number = if drawn[0].typed.start == :pickup { 0 } else { 1 }
+  var piece = ModelPiece {}
   for group in drawn {
     var bar = model_bar(group.typed)
-    piece.add(bar, number)
-    number += 1
+    piece.add(bar)
     bar.start = :unmarked
     for repeat in group.repeats {
       if repeat is :in_new_time(first, second) { bar.beats = [first.ticks, second.ticks] }
-      piece.begin(bar, number)
+      piece.begin(bar)
       piece.input.add("% |\n")
       piece.output.add("% |\n")
-      number += 1
     }
   }
 
@@ -242,6 +254,17 @@ test "the respelling matches the model's" (first: DrawnBar, others: DrawnBars) {
 
 test "the respelling of a piece with repeats matches the model's" (drawn: RepeatedBars) {
   expect_as_modeled(model_piece_with_repeats(drawn))
+}
+
+test "the halves of a split bar are respelled as the model says" (drawn: DrawnBar) {
+  bar = model_bar(drawn)
+  var piece = model_piece([drawn])
+  for cut in 1..bar.notes.size {
+    piece.add(ModelBar { ..bar, start: :partial, notes: copy bar.notes[..cut] })
+    piece.add(ModelBar { ..bar, start: :pickup, notes: copy bar.notes[cut..] })
+  }
+
+  expect_as_modeled(piece)
 }
 
 // Lists when each sound starts and ends, and when each bar does.
@@ -315,14 +338,13 @@ test "every note of a small bar is respelled as the model says" {
   beats = [each(lengths).ticks, each(lengths).ticks, each(lengths).ticks]
   kind = each(Kind.plain, Kind.rest)
   sixteenths = beats.sum() * 16 / whole
-  var piece = ModelPiece {}, number = 0
+  var piece = ModelPiece {}
   for from in 0..sixteenths {
     for to in from + 1..=sixteenths {
       notes = [from, to - from]
         .filter(count => count > 0)
         .map(count => ModelNote { ticks: count * whole / 16, kind })
-      number += 1
-      piece.add(ModelBar { beats: copy beats[..], start: :partial, notes }, number)
+      piece.add(ModelBar { beats: copy beats[..], start: :partial, notes })
     }
   }
 
