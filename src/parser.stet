@@ -5,6 +5,7 @@ import ./fraction { Fraction }
 import ./notation { is_read_from, is_written_in, none_is_lost, tuplets_around }
 import ./piece { Bar, Mark, Meter, Note, ends_with_tie, no_rest_is_tied, notes_of }
 import ./rational
+import ./rules
 import ./source { Problem, Token }
 
 type Parser {
@@ -46,6 +47,8 @@ pub fn parse(tokens: [Token]) -> List<Bar> {
       and piece.repeats_are_exact(result)
   }
 
+  claim if succeeds { rules.are_numbered(result) }
+
   // These come first, since the mistakes that one leads to make no sense if you can't see it.
   for token in tokens {
     if stray_character(token) is some(problem) { fail problem }
@@ -63,6 +66,7 @@ pub fn parse(tokens: [Token]) -> List<Bar> {
     invariant (parser.tie is not none) == ends_with_tie(notes_of(bars))
     invariant none_is_lost(notes_of(bars), tokens, 0, parser.position)
     invariant piece.repeat_signs_of(bars) == parser.signs_read() and piece.repeats_are_exact(bars)
+    invariant rules.are_numbered(bars)
 
     // Bar lines with nothing between them count as one.
     if parser.eat("|") { continue }
@@ -109,6 +113,9 @@ fn next_bar(
   mark: Mark?,
   take notes: Frozen<List<Note>>,
 ) -> Bar {
+  claim rules.has_right_number(result, earlier.last())
+  claim result == Bar { number: result.number, meter, mark, notes }
+
   var bar = Bar { number: if mark == :pickup { 0 } else { 1 }, meter, mark, notes }
   if earlier.last() is some(previous) {
     bar.number = if bar.completes(previous) { previous.number } else { previous.number + 1 }

@@ -1,6 +1,7 @@
 // A piece as it's written: bars of notes and rests, each bar with its meter.
 import ./fraction { Fraction }
 import ./rational { Rational }
+import ./rules
 import ./source { Token }
 
 // `name` is the bar's length as it was declared, such as 6/8.
@@ -76,13 +77,32 @@ pub data Bar {
 
 // Says whether this is the second half of a bar that's split in two, and `before` is the first.
 pub fn Bar.completes(self, before: Bar) -> Bool {
+  claim result == rules.are_one_split_bar(before, self)
+
   if before.mark != :partial or @mark != :pickup { return false }
 
-  together = fraction.sum([before.filled(), @filled()])
+  halves = [before.filled(), @filled()]
+  together = fraction.sum(halves)
+
+  spec exact = rules.filled(before).plus(rules.filled(self))
+  spec added = halves[0].value().plus(halves[1].value())
+  proof rational.equals_add_alike(
+    rules.filled(before),
+    halves[0].value(),
+    rules.filled(self),
+    halves[1].value(),
+  )
+  prove added.equals(together.value())
+  proof rational.equals_compare_alike(exact, added, together.value())
+  proof rational.equals_compare_alike(exact, together.value(), rules.length_of(self))
   before.meter.length.is_as_long_as(@meter.length) and together.is_as_long_as(@meter.length)
 }
 
-fn Bar.filled(self) -> Fraction { fraction.sum(@notes.map(note => note.duration())) }
+fn Bar.filled(self) -> Fraction {
+  claim rules.filled(self).equals(result.value())
+
+  fraction.sum(@notes.map(note => note.duration()))
+}
 
 // All of a piece's notes and rests, in order.
 pub spec fn notes_of(bars: [Bar]) -> [Note] { bars.flat_map(bar => bar.notes) }

@@ -54,3 +54,9 @@ pub proof fn equals_compare_alike(a: Rational, same: Rational, other: Rational) 
   claim a.equals(other) == same.equals(other)
   claim a.is_less_than(other) == same.is_less_than(other)
 }
+
+// Nor does it change a sum.
+pub proof fn equals_add_alike(a: Rational, same_a: Rational, b: Rational, same_b: Rational) {
+  require a.equals(same_a), b.equals(same_b)
+  claim a.plus(b).equals(same_a.plus(same_b))
+}
