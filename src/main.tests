@@ -1,6 +1,6 @@
 // These tests run the real main on a simulated machine.
 import shlex
-import server/scenarios { CommandResult, run_command }
+import server/scenarios { CommandResult, run_command, write_file }
 
 const two_four = "time 2/4 = 1/4 + 1/4\n"
 
@@ -549,5 +549,26 @@ test "a pickup that doesn't complete a partial bar takes the next number" with s
 
         """,
     }
+  })
+}
+
+test "a column counts a comment's own bytes, and the mark stays under its word" with scenarios {
+  // The first is a Latin-1 "é". Each is quoted as U+FFFD.
+  (letter, column) = each((concat([[0xe9]]), 13), (concat(["\u{fffd}"]), 15))
+  (word, message) = each(
+    ("1/4.", "bar 1 is overfull: this note exceeds 2/4 by 1/8"),
+    ("time", "\"time\" can only come at the start of a bar"),
+  )
+
+  with_tool(() => {
+    write_file("piece", concat([two_four, "# Faur", letter, "\u{c}1/4 {word} |\n"]))
+    result = run_command(each("piece", "--respell piece"))
+    expect result.exit_code == 1
+    expect result.stderr == """
+      piece:2:{column}: {message}
+        # Faur\u{fffd}\u{fffd}1/4 {word} |
+                    ^^^^
+
+      """
   })
 }

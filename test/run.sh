@@ -77,6 +77,12 @@ printf "$layout" 2/4 2/4 4/8 > encodings
 expect_exit 0 encodings --respell
 printf "$layout" 1/2 1/2 1/2 | cmp - out
 
+# A column counts a Latin-1 letter as the one byte that it is.
+printf 'time 2/4 = 1/4 + 1/4\n# Faur\351\f1/4 1/4. |\n' > latin-1
+expect_exit 1 - < latin-1
+expect_count 1 out 'bar 1 (overfull): 1/4 1/4.'
+expect_count 1 err '<stdin>:2:13: bar 1 is overfull: this note exceeds 2/4 by 1/8'
+
 # A name is kept byte for byte, even if it's in Latin-1 or has a right-to-left mark or a tab.
 for spelling in 'Faur\351' 'Viola\342\200\217' 'Viola\tII'; do
   name=$(printf "$spelling")
