@@ -54,6 +54,55 @@ test "a byte order mark and a comment that isn't UTF-8 are skipped" {
   expect places(concat(["\u{feff}1/4 # Faur", [0xe9], "\n|"])) == "1:1 1/4, 2:1 |"
 }
 
+// Between them, these make text that's valid, cut off or in another encoding, and may end lines.
+type Scrap = byte(u8) | whole(Char) | cut_off(Char)
+
+fn Scrap.bytes(self) -> List<u8> {
+  match self {
+    :byte(byte) => [byte]
+    :whole(char) => copy "{char}".bytes
+    :cut_off(char) => copy "{char}".bytes[..char.utf8_size() - 1]
+  }
+}
+
+// Returns the line and column of whatever follows these bytes, by counting them one at a time.
+fn place_after(bytes: [u8]) -> (Int, Int) {
+  breaks = ["\n", "\r", "\u{b}", "\u{85}", "\u{2028}", "\u{2029}"]
+  var line = 1, column = 1
+  for count in 1..=bytes.size {
+    read = bytes[..count]
+    ends_line = breaks.any(line_break => read.ends_with(line_break))
+    if ends_line and not read.ends_with("\r\n") { line += 1 }
+    column = if ends_line or read == "\u{feff}".bytes { 1 } else { column + 1 }
+  }
+
+  (line, column)
+}
+
+test "a token's place counts the file's own bytes, whatever the comments hold" (
+  has_byte_order_mark: Bool,
+  comments: List<List<Scrap>>,
+) {
+  var bytes = List<u8>(), notes = List<Token>()
+  if has_byte_order_mark { bytes.extend("\u{feff}") }
+  for comment in comments {
+    bytes.append(concat(["#", comment.flat_map(scrap => scrap.bytes()), "\u{c}"]))
+    (line, column) = place_after(bytes)
+    notes.push(Token { text: "1/4", line, column })
+    bytes.extend("1/4")
+  }
+
+  source = Source(bytes)
+  tokens = source.tokens()
+  for note in notes {
+    expect tokens.has(note)
+
+    shown = source.describe("piece", Problem { at: note, message: "wrong" }).lines()
+    expect shown[0] == "piece:{note.line}:{note.column}: wrong" and shown[2].trim() == "^^^"
+    expect shown[1].char_list()[shown[2].size - 3..shown[2].size] == "1/4".char_list()
+  }
+}
+
 test "a problem is marked under its token, even after a tab" {
   expect blame("|\n\t1/4 1/8. |", 2) == "piece:2:6: wrong\n   1/4 1/8. |\n       ^^^^"
 }
