@@ -25,6 +25,7 @@ None.
 13. A `%` has just the notes and rests of the bar before it, each lasting just as long.
 14. A `pickup` that completes the `partial` before it shares its number, and every other bar after
     the first takes the next number.
+15. A column counts my file's own bytes, whatever its comments hold.
 
 ## Other rules
 - A mistake of syntax, including a bad tie or beats that don't add up, stops the check. Only the
@@ -58,7 +59,7 @@ None.
 - A `+` on a later line is no part of a signature, which is judged by the beats on its own line.
 - Line breaks only end comments and time signatures. They may be LF, CR LF, CR, a vertical tab,
   U+0085, U+2028 or U+2029. A page break (form feed) ends a comment too, but not a signature, and
-  isn't counted in line numbers. Columns count bytes.
+  isn't counted in line numbers. A byte order mark that opens the file isn't counted in columns.
 - A comment needn't be UTF-8. Outside one, a control character or any that isn't ASCII is a mistake,
   apart from tabs, line and page breaks, and a byte order mark that opens the file. It's reported by
   its code, ahead of any other mistake. That includes a no-break space. A byte that isn't UTF-8 is

@@ -1,8 +1,8 @@
 // Splits the text of a piece into tokens, and points at them in messages.
 import printf
 
-// Lines and columns count from 1. A column counts bytes, and that's the same as characters unless a
-// comment or a mistake comes earlier in the line, since only a comment may have anything but ASCII.
+// Lines and columns count from 1, and a column counts the file's own bytes. The text has U+FFFD in
+// place of what isn't UTF-8, so it may be longer than it is in the file.
 pub data Token { text: Text, line: Int, column: Int }
 
 // A mistake in a piece, and the token that's to blame.
@@ -11,7 +11,9 @@ pub data Problem { at: Token, message: Text }
 // What to write in place of a token.
 pub data Replacement { at: Token, text: Text }
 
-pub type Source { lines: List<Text> }
+pub type Source { lines: List<List<u8>> }
+
+const byte_order_mark = "\u{feff}"
 
 // These end a line, as LF does. CR LF comes first so that it counts as one.
 const other_line_breaks: List<Text> = ["\r\n", "\r", "\u{b}", "\u{85}", "\u{2028}", "\u{2029}"]
@@ -26,11 +28,13 @@ const word_ends = ascii_set(" \t\u{c}|()~=+%#")
 // How many bytes of a long line are shown on each side of a problem.
 const context_bytes = 60
 
-// A comment may be in any encoding.
+const max_char_bytes = 4
+
+// The lines aren't decoded, since a comment needn't be UTF-8.
 pub fn Source.new(bytes: [u8]) -> Source {
-  var text = bytes.utf8_lossy()
+  var text = copy (bytes.strip_prefix(byte_order_mark) else bytes)
   for line_break in other_line_breaks { text = text.replace(line_break, "\n") }
-  Source { lines: text.lines().map(line => Text(line)) }
+  Source { lines: text.split('\n').map(line => copy line) }
 }
 
 // A token is a punctuation mark or a word. A comment runs from # to a line break or a page break.
@@ -46,7 +50,7 @@ pub fn Source.tokens(self) -> List<Token> {
       }
 
       size = if punctuation.has(rest[0]) { 1 } else { rest.find_in(word_ends) else rest.size }
-      tokens.push(Token { text: rest[..size], line: index + 1, column: start + 1 })
+      tokens.push(Token { text: rest[..size].utf8_lossy(), line: index + 1, column: start + 1 })
       start = line.skip(start + size, spaces)
     }
   }
@@ -57,12 +61,12 @@ pub fn Source.tokens(self) -> List<Token> {
 // Returns the bytes that this source was made from, with some tokens replaced. Those have to be
 // printable ASCII, and in order.
 //
-// A line and a column don't give an offset in the bytes, since `new` rewrites line breaks and what
-// isn't UTF-8. But it keeps each printable ASCII character and adds none, so this pairs those off.
+// A line and a column don't give an offset in the bytes, since `new` drops the line breaks. But it
+// keeps each printable ASCII character and adds none, so this pairs those off.
 pub fn Source.replace_tokens(self, bytes: [u8], replacements: [Replacement]) -> List<u8> {
   var output = List<u8>(), offset = 0, copied = 0, done = 0
   for index, line in @lines {
-    for at, byte in line.bytes {
+    for at, byte in line {
       if byte is not '!'..='~' { continue }
 
       offset += bytes[offset..].find(byte) else panic("the source was made from these bytes")
@@ -96,12 +100,17 @@ pub fn Source.describe(self, name: Str, problem: Problem) -> Text {
   }
 
   at = problem.at
-  line = @lines.get(at.line - 1) else ""  // An empty file has no lines.
+  line = @lines[at.line - 1]
   start = at.column - 1
-  before = line[..start].last_bytes(context_bytes)
-  after = line[start + at.text.size..].first_bytes(context_bytes)
-  lead = if before.size < start { "...{before}" } else { "{before}" }
-  trail = if start + at.text.size + after.size < line.size { "{after}..." } else { "{after}" }
+
+  // One line may have many problems, so this decodes only what's shown, and a character more.
+  reach = context_bytes + max_char_bytes
+  left = line[..start].last_items(reach).utf8_lossy()
+  right = line[start..].first_items(at.text.size + reach).utf8_lossy()
+  before = left.last_bytes(context_bytes)
+  after = right[at.text.size..].first_bytes(context_bytes)
+  lead = if before.size < left.size { "...{before}" } else { "{before}" }
+  trail = if at.text.size + after.size < right.size { "{after}..." } else { "{after}" }
   mark = " ".repeat(lead.char_count()) + "^".repeat(max(at.text.char_count(), 1))
 
   heading = printable_name(name) + printable(":{at.line}:{at.column}: {problem.message}")

@@ -2,7 +2,7 @@ fn places(text: [u8]) -> Text {
   Source(text).tokens().map(token => "{token.line}:{token.column} {token.text}").join(", ")
 }
 
-fn blame(text: Str, index: Int) -> Text {
+fn blame(text: [u8], index: Int) -> Text {
   source = Source(text)
   source.describe("piece", Problem { at: source.tokens()[index], message: "wrong" })
 }
@@ -111,6 +111,27 @@ test "only the middle of a long line is shown" {
   lines = blame("1/4 ".repeat(100), 50).lines()
   expect lines[1] == "  ...{"1/4 ".repeat(30)}1/4..."
   expect lines[2] == "{" ".repeat(65)}^^^"
+}
+
+test "a long line is cut between characters, whether or not it's UTF-8" {
+  letter = each(concat(["é"]), concat(["𝄞"]), concat([[0xe9]]), concat([[0xf0, 0x9d, 0x84]]))
+  for padding in 0..4 {
+    for count in 0..70 {
+      comment =
+        concat(["#", "x".repeat(padding), List.filled(count, letter).join([]), "x".repeat(padding)])
+      left = comment.utf8_lossy() + "\u{c}"
+      right = comment.utf8_lossy()
+      lead = if left.size > 60 { "...{left.last_bytes(60)}" } else { left }
+      trail = if right.size > 60 { "{right.first_bytes(60)}..." } else { right }
+      expect blame(concat([comment, "\u{c}1/4", comment]), 0).lines()[1]
+        == "  {lead}1/4{trail}".replace("\u{c}", "\u{fffd}")
+    }
+  }
+}
+
+test "a token that isn't UTF-8 is marked, even at the end of its line" {
+  expect blame(concat([[0xe9], " a", [0xe9]]), 1)
+    == "piece:1:3: wrong\n  \u{fffd} a\u{fffd}\n    ^^"
 }
 
 test "a piece can't send control codes to the terminal" {
