@@ -572,3 +572,18 @@ test "a column counts a comment's own bytes, and the mark stays under its word" 
       """
   })
 }
+
+test "a message starts its own line, after a piece that doesn't end in a line feed" with scenarios {
+  (ending, gap) =
+    each(("", "\n"), ("\r", "\n"), ("\u{2028}", "\n"), ("\n# fine", "\n"), ("\n", ""), ("\r\n", ""))
+  wrong = "{two_four}1/4 1/4. |{ending}"
+  right = "{two_four}1/4 1/4 |{ending}"
+  message =
+    "<stdin>:2:5: bar 1 is overfull: this note exceeds 2/4 by 1/8\n  1/4 1/4. |\n      ^^^^\n"
+  with_tool(() => {
+    expect run_command("--respell", input: wrong)
+      == CommandResult { exit_code: 1, stdout: wrong, stderr: gap + message }
+    expect run_command("", input: wrong).stderr == message
+    expect run_command("--respell", input: right) == CommandResult { stdout: right }
+  })
+}
