@@ -88,6 +88,12 @@ fn main() -> u8 {
     }
   }
 
+  // The first message starts its own line, even if both streams go to one terminal.
+  claim before Stderr.write(bytes) {
+    Stderr.write.calls.size > 0
+      or (io.printed() is some(output) and (is_whole_lines(output) or bytes.starts_with("\n")))
+  }
+
   claim if result == 1 { print_problems.calls.size == 1 }
   claim never uses Stderr except [print_problems]
 
@@ -128,6 +134,8 @@ spec fn is_right(options: Options, bytes: [u8]) -> Bool {
     report.is_right(Source(bytes))
   }
 }
+
+spec fn is_whole_lines(text: [u8]) -> Bool { text.size == 0 or text[text.size - 1] == '\n' }
 
 fn report_lost_output(error: io.Error) -> u8 {
   io.report(exit_output_lost, "rhythm: the output is incomplete: {error}")
