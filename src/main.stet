@@ -67,7 +67,7 @@ fn main() -> u8 {
     }
   }
 
-  claim before print_problems(source, _, problems) {
+  claim before print_problems(source, _, problems, _) {
     any cli.read<Options>(_, _, _, _, _) returned given {
       any io.Reader.read_all(_, _) returned bytes {
         source == Source(bytes)
@@ -82,7 +82,7 @@ fn main() -> u8 {
   }
 
   // Messages name the file as it was given.
-  claim before print_problems(_, name, _) {
+  claim before print_problems(_, name, _, _) {
     any cli.read<Options>(_, _, _, _, _) returned given {
       if given.file?.file() is some(named) { name == named.text() } else { name == "<stdin>" }
     }
@@ -94,6 +94,7 @@ fn main() -> u8 {
       or (io.printed() is some(output) and (is_whole_lines(output) or bytes.starts_with("\n")))
   }
 
+  claim before print_problems(_, _, _, output) { io.printed() == output }
   claim if result == 1 { print_problems.calls.size == 1 }
   claim never uses Stderr except [print_problems]
 
@@ -123,7 +124,7 @@ fn main() -> u8 {
   io.with_stdout(add => add(output)) catch e { return report_lost_output(e) }
 
   name: Text = if file is some(named) { named.text() } else { "<stdin>" }
-  print_problems(source, name, problems)
+  print_problems(source, name, problems, output)
   if problems.is_empty() { 0 } else { exit_mistakes }
 }
 
@@ -143,14 +144,20 @@ fn report_lost_output(error: io.Error) -> u8 {
 
 // io.print_error would escape a name that has a direction mark or isn't UTF-8. `describe` has
 // already replaced what isn't safe. If a write fails, there's nowhere left to report it.
-fn print_problems(source: Source, name: Str, problems: [Problem]) {
+fn print_problems(source: Source, name: Str, problems: [Problem], output: [u8]) {
   claim Stderr.write.calls.size == problems.size
   claim before Stderr.write(bytes) {
-    Stderr.write.calls.size < problems.size
-      and bytes == raw_name_bytes(source.describe(name, problems[Stderr.write.calls.size]) + "\n")
+    at = Stderr.write.calls.size
+    gap = if at == 0 and not is_whole_lines(output) { "\n" } else { "" }
+    at < problems.size
+      and bytes == gap.bytes + raw_name_bytes(source.describe(name, problems[at]) + "\n")
   }
 
-  for problem in problems {
-    _ = Stderr.write(raw_name_bytes(source.describe(name, problem) + "\n"))
+  for at, problem in problems {
+    var message = raw_name_bytes(source.describe(name, problem) + "\n")
+
+    // On a terminal, the first message would otherwise join the output's last line.
+    if at == 0 and output.last() is some(byte) and byte != '\n' { message.insert(0, '\n') }
+    _ = Stderr.write(message)
   }
 }

@@ -332,6 +332,7 @@ test "a note is respelled in 16 shapes, but not in 17" with scenarios {
       exit_code: 1,
       stdout: "time 57/1 = 57/1\r\n{"2/1..~ ".repeat(15)}2/1.. 1/1 | 57/1",
       stderr: """
+
         <stdin>:2:12: bar 2: this note can't be respelled
           56/1 1/1 | 57/1
                      ^^^^
@@ -585,5 +586,15 @@ test "a message starts its own line, after a piece that doesn't end in a line fe
       == CommandResult { exit_code: 1, stdout: wrong, stderr: gap + message }
     expect run_command("", input: wrong).stderr == message
     expect run_command("--respell", input: right) == CommandResult { stdout: right }
+  })
+}
+
+test "only the first message gets a line feed, and only if a piece was printed" with scenarios {
+  with_tool(() => {
+    lines = run_command("--respell", input: two_four + "1/4 | 1/4").stderr
+      .lines()
+      .map(line => line.is_empty())
+    expect lines == [true, false, false, false, false, false, false]
+    expect run_command("--respell", input: two_four + "1/2 | 4").stderr.starts_with("<stdin>:2:7: ")
   })
 }
