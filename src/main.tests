@@ -3,6 +3,8 @@ import shlex
 import server/scenarios { CommandResult, run_command, write_file }
 
 const two_four = "time 2/4 = 1/4 + 1/4\n"
+const three_four = "time 3/4 = 1/4 + 1/4 + 1/4\n"
+const six_eight = "time 6/8 = 3/8 + 3/8\n"
 
 fn with_tool(scene: fn()) {
   scenarios.run(main, autostart: false, files: [("long", two_four + "1/4 1/2")], scene)
@@ -597,4 +599,46 @@ test "only the first message gets a line feed, and only if a piece was printed" 
     expect lines == [true, false, false, false, false, false, false]
     expect run_command("--respell", input: two_four + "1/2 | 4").stderr.starts_with("<stdin>:2:7: ")
   })
+}
+
+test "a repeat that hides a beat is reported, but only when respelling" with scenarios {
+  piece = "{three_four}1/4 1/2 |\n{six_eight}% |\n"
+  with_tool(() => {
+    expect run_command("--respell", input: piece) == CommandResult {
+      exit_code: 1,
+      stdout: piece,
+      stderr: "<stdin>:4:1: bar 2: this repeat hides a beat, so write it out\n  % |\n  ^\n",
+    }
+
+    expect run_command("", input: piece)
+      == CommandResult { stdout: "bar 1: 1/4 1/2\nbar 2: 1/4 1/2\n" }
+  })
+}
+
+test "each repeat is judged by the shapes that are printed, not those typed" with scenarios {
+  with_tool(() => {
+    expect run_command("--respell", input: "{six_eight}1/4 1/2 | % |\n{three_four}% | % |\n")
+      == CommandResult {
+        exit_code: 1,
+        stdout: "{six_eight}1/4 1/8~ 1/4. | % |\n{three_four}% | % |\n",
+        stderr: """
+          <stdin>:4:1: bar 3: this repeat hides a beat, so write it out
+            % | % |
+            ^
+          <stdin>:4:5: bar 4: this repeat hides a beat, so write it out
+            % | % |
+                ^
+
+          """,
+      }
+  })
+}
+
+test "a repeat in a new meter passes if its shapes sit well, or are in a tuplet" with scenarios {
+  four_four = "time 4/4 = 1/4 + 1/4 + 1/4 + 1/4\n"
+  rest = "time 2/2 = 1/2 + 1/2\n% | 3:2(1/2 1/2 1/2) |\n{four_four}% |\n"
+  expect_respelled(
+    "{four_four}3/8 1/4 3/8 |\n{rest}",
+    "{four_four}1/4. 1/8~ 1/8 1/8~ 1/4 |\n{rest}",
+  )
 }
