@@ -210,8 +210,20 @@ fn model_piece(drawn: [DrawnBar]) -> ModelPiece {
   piece
 }
 
-// A "%" keeps the beats of the bar before it, or changes them.
-type Repeat = in_same_time | in_new_time(first: Length, second: Length)
+// A "%" keeps the beats of the bar before it, or changes them. If it's regrouped, its notes fill
+// the new meter.
+type Repeat = in_same_time | in_new_time(first: Length, second: Length) | regrouped(Beats)
+type Beats = List<Length> where it.size <= 12
+
+// Returns those of the beats that fit in so many ticks, and then one for what's left.
+fn beats_to_fill(ticks: Int, drawn: [Length]) -> List<Int> {
+  var beats = List<Int>()
+  for beat in drawn {
+    if beats.sum() + beat.ticks < ticks { beats.push(beat.ticks) }
+  }
+
+  beats + [ticks - beats.sum()]
+}
 
 data RepeatedBar { typed: DrawnBar, repeats: List<Repeat> } where repeats.size <= 3
 
@@ -225,7 +237,12 @@ fn model_piece_with_repeats(drawn: [RepeatedBar]) -> ModelPiece {
     piece.add(bar)
     bar.start = :unmarked
     for repeat in group.repeats {
-      if repeat is :in_new_time(first, second) { bar.beats = [first.ticks, second.ticks] }
+      match repeat {
+        :in_same_time => {}
+        :in_new_time(first, second) => bar.beats = [first.ticks, second.ticks]
+        :regrouped(beats) => bar.beats = beats_to_fill(bar.notes.sum(note => note.ticks), beats)
+      }
+
       piece.begin(bar)
       piece.input.add("% |\n")
       piece.output.add("% |\n")
@@ -330,6 +347,29 @@ test "each note that's written is a shape that sits well, or is left for a reaso
     }
 
     from += ticks
+  }
+}
+
+test "what's printed sits well wherever it's played, or else something is reported" (
+  drawn: RepeatedBars,
+) {
+  // One mistake would excuse a whole piece, so each bar and its repeats are a piece of their own.
+  for group in drawn {
+    result = respelled(model_piece_with_repeats([group]).input)
+    if not result.problems.is_empty() { continue }
+
+    for bar in parser.parse(Source(result.piece).tokens()) {
+      played = ModelBar {
+        beats: bar.meter.beats.map(beat => ticks_of(beat)),
+        start: if bar.mark == :pickup { :pickup } else { :unmarked },
+        notes: bar.notes.map(note => ModelNote { ticks: ticks_of(note.duration()), kind: :plain }),
+      }
+
+      for at, note in bar.notes {
+        expect note.depth > 0
+          or played.sits_well(played.time_of(at), played.time_of(at + 1), note.is_rest)
+      }
+    }
   }
 }
 
