@@ -26,6 +26,8 @@ None.
 14. A `pickup` that completes the `partial` before it shares its number, and every other bar after
     the first takes the next number.
 15. A column counts my file's own bytes, whatever its comments hold.
+16. If `--respell` reports nothing, every note and rest outside a tuplet sits well wherever the
+    printed piece plays it, also in a `%`.
 
 ## Other rules
 - A mistake of syntax, including a bad tie or beats that don't add up, stops the check. Only the

@@ -35,6 +35,9 @@ pub fn respell(source: Source, bytes: [u8]) -> Respelled {
   bars = parser.parse(source.tokens()) catch problem { return Respelled { problems: [problem] } }
 
   var replacements = List<Replacement>(), problems = List<Problem>()
+
+  // These are the index and the spellings of the bar that a "%" would repeat.
+  var typed = 0, spellings: List<Spelling>? = none
   spec var by_bar: [Changes] = []
   for index, bar in bars {
     invariant by_bar.size == index and every at, done in by_bar { done.are_right_for(bars[at]) }
@@ -44,16 +47,25 @@ pub fn respell(source: Source, bytes: [u8]) -> Respelled {
       every done in bars[..index] { rules.passes(done) }
     }
 
-    changes = changes_to(bar)
+    changes = changes_to(bar, bars[typed], spellings)
     spec by_bar += [changes]
     replacements.append(take changes.replacements)
     problems.append(take changes.problems)
+    if bar.repeat_sign is none {
+      typed = index
+      spellings = take changes.spellings
+    }
   }
 
   Respelled { piece: source.replace_tokens(bytes, replacements), problems }
 }
 
-data Changes { replacements: List<Replacement> = [], problems: List<Problem> = [] }
+// Only a typed bar that passes has spellings.
+data Changes {
+  spellings: List<Spelling>? = none,
+  replacements: List<Replacement> = [],
+  problems: List<Problem> = [],
+}
 
 spec data AllChanges { by_bar: [Changes] }
 
@@ -93,7 +105,9 @@ spec fn replaces(replacement: Replacement, note: Note, shapes: [Shape]) -> Bool 
   replacement.at == note.token and replacement.text == words(note, shapes)
 }
 
-fn changes_to(bar: Bar) -> Changes {
+// If the bar is a "%", then `typed` is the one that it repeats, and `repeated` is how that's
+// spelled.
+fn changes_to(bar: Bar, typed: Bar, repeated: List<Spelling>?) -> Changes {
   proved require spelling.only_tuplets_scale(bar)
   claim result.are_right_for(bar)
 
@@ -101,7 +115,14 @@ fn changes_to(bar: Bar) -> Changes {
   if report.fill_problem(bar, timeline) is some(problem) { return Changes { problems: [problem] } }
 
   // A repeat's notes are replaced or reported just once, for the bar in which they were typed.
-  if bar.repeat_sign is not none { return Changes {} }
+  if bar.repeat_sign is some(sign) {
+    if repeated is some(printed) and spelling.hide_a_beat(printed, typed, bar) {
+      message = "bar {bar.number}: this repeat hides a beat, so write it out"
+      return Changes { problems: [Problem { at: sign, message }] }
+    }
+
+    return Changes {}
+  }
 
   var changes = Changes {}
   spellings = spelling.of_bar(bar, timeline)
@@ -121,6 +142,7 @@ fn changes_to(bar: Bar) -> Changes {
     }
   }
 
+  changes.spellings = spellings
   changes
 }
 

@@ -53,3 +53,46 @@ test "a repeat that's filled wrongly is reported, and only a typed bar that pass
     == "2/8 | % | time 1/4 = 1/4 %"
       + "; 2:1: bar 1 is 1/4 short of 2/4; 2:1: bar 2 is 1/4 short of 2/4"
 }
+
+// Returns just the problems.
+fn reported(music: Str) -> Text { respelled(music).cut_text("; ").1 else "" }
+
+const hides = "this repeat hides a beat, so write it out"
+
+test "a repeat is reported once however many beats it hides, in the piece's order" {
+  expect reported("1/4 | 1/4 1/4 |\ntime 2/4 = 1/8 + 1/4 + 1/8\n% | {two_four}% | 1/4")
+    == "2:1: bar 1 is 1/4 short of 2/4; 4:1: bar 3: {hides}; 5:5: bar 5 is 1/4 short of 2/4"
+}
+
+test "a note that can't be respelled hides no beat in a repeat, but its neighbors may" {
+  cannot = "2:1: bar 1: this note can't be respelled; 2:6: bar 1: this note can't be respelled"
+  expect reported("1/12 1/6 1/4 |\ntime 2/4 = 1/8 + 3/8\n%") == cannot
+  expect reported("1/12 1/6 1/4 |\ntime 2/4 = 3/8 + 1/8\n%") == "{cannot}; 4:1: bar 2: {hides}"
+}
+
+test "a repeat hides no beat if it or its typed bar is filled wrongly" {
+  expect reported("1/4 1/4 |\ntime 6/8 = 3/8 + 3/8\n%") == "2:5: bar 2 is 1/4 short of 6/8"
+  expect reported("1/4 1/4 | 1/4 1/2 |\ntime 6/8 = 3/8 + 3/8\n%")
+    == "2:15: bar 2 is overfull: this note exceeds 2/4 by 1/4"
+}
+
+test "a repeat is judged even if the repeat before it is filled wrongly" {
+  expect reported("1/4 1/4 |\ntime 3/4 = 3/4 % | time 2/4 = 3/8 + 1/8\n%")
+    == "2:5: bar 2 is 1/4 short of 3/4; 4:1: bar 3: {hides}"
+}
+
+test "a repeated pickup's shapes start on the repeat's first beat" {
+  expect reported("pickup 3/8 |\ntime 3/8 = 1/8 + 1/4\n%") == ""
+  expect reported("partial 1/8 | pickup 3/8 |\ntime 3/8 = 1/4 + 1/8\n%") == "4:1: bar 2: {hides}"
+}
+
+test "a repeated rest hides a beat where a note wouldn't, unless it fills the bar" {
+  expect reported("time 2/4 = 2/4 {each("1/4. 1/8", "r2/4")} |\n{two_four}%") == ""
+  expect reported("time 2/4 = 2/4 r1/4. 1/8 |\n{two_four}%") == "4:1: bar 2: {hides}"
+}
+
+test "a repeat is judged by shapes that are finer than any length in its own bar" {
+  typed = "time 5/1 = 129/64 + 191/64 5/1 |\n"
+  expect reported("{typed}time 5/1 = 2/1 + 3/1\n%") == ""
+  expect reported("{typed}time 5/1 = 4/1 + 1/1\n%") == "4:1: bar 2: {hides}"
+}

@@ -229,13 +229,31 @@ data RepeatedBar { typed: DrawnBar, repeats: List<Repeat> } where repeats.size <
 
 type RepeatedBars = List<RepeatedBar> where 1 <= it.size <= 6
 
-// A "%" is printed as it is, and is only reported if it's filled wrongly.
+// Says whether a shape that's printed for the typed bar sits badly in this repeat of it.
+fn ModelBar.hides_a_beat(self, typed: ModelBar) -> Bool {
+  for at, note in @notes {
+    if note.is_triplet or (note.kind == :rest and note.ticks == typed.beats.sum()) { continue }
+    names = typed.shapes_for(at) else continue
+    if names.size > 16 { continue }
+
+    var from = @time_of(at)
+    for name in names {
+      (_, ticks) = shapes.first_where(shape => shape.0 == name) else panic("that isn't a shape")
+      if not @sits_well(from, from + ticks, note.kind == :rest) { return true }
+      from += ticks
+    }
+  }
+
+  false
+}
+
+// A "%" is printed as it is, and is only reported if it's filled wrongly or hides a beat.
 fn model_piece_with_repeats(drawn: [RepeatedBar]) -> ModelPiece {
   var piece = ModelPiece {}
   for group in drawn {
-    var bar = model_bar(group.typed)
-    piece.add(bar)
-    bar.start = :unmarked
+    typed = model_bar(group.typed)
+    piece.add(typed)
+    var bar = ModelBar { ..typed, start: :unmarked }
     for repeat in group.repeats {
       match repeat {
         :in_same_time => {}
@@ -246,6 +264,10 @@ fn model_piece_with_repeats(drawn: [RepeatedBar]) -> ModelPiece {
       piece.begin(bar)
       piece.input.add("% |\n")
       piece.output.add("% |\n")
+      if typed.passes() and bar.passes() and bar.hides_a_beat(typed) {
+        message = "bar {piece.number}: this repeat hides a beat, so write it out"
+        piece.problems.push("{piece.input.count("\n")}: {message}")
+      }
     }
   }
 

@@ -46,6 +46,15 @@ pub fn Shape.of(length: Fraction) -> Shape? {
   if longest.compare(length) == 0 { longest } else { none }
 }
 
+pub fn Shape.length(self) -> Fraction {
+  claim result.value() == @value()
+
+  Fraction {
+    numerator: Nat.from_u64(quarters(@dots)),
+    denominator: Nat.from_u64(1).shl(@halvings + 1),
+  }
+}
+
 pub Shape is Shown {
   fn text(self) -> Text {
     // The parser reads it back as the same length.

@@ -117,6 +117,29 @@ pub fn of_bar(bar: Bar, timeline: Timeline) -> List<Spelling> {
   spellings
 }
 
+// Says whether a shape that was chosen for the typed bar, outside a tuplet, sits badly in its
+// repeat.
+pub fn hide_a_beat(spellings: [Spelling], typed: Bar, repeat: Bar) -> Bool {
+  if repeat.meter == typed.meter { return false }
+
+  // The typed bar's beats may have cut a note more finely than the repeat's own ticks would.
+  timeline = Timeline(repeat, spellings.flat_map(spelling => spelling.lengths()))
+  grid = Grid(timeline)
+  var start = timeline.start
+  for at, note in repeat.notes {
+    lengths = spellings[at].lengths().map(length => length.in_ticks(timeline.ticks_per_whole))
+    if note.depth == 0 and not grid.all_sit_well(lengths, start, note.is_rest) { return true }
+    start = start.add(timeline.notes[at])
+  }
+
+  false
+}
+
+// Returns the lengths of its shapes, if it has any.
+fn Spelling.lengths(self) -> List<Fraction> {
+  if self is :shapes(shapes) { shapes.map(each_shape => each_shape.length()) } else { [] }
+}
+
 // The times in a bar at which its beats begin, and then its end. Like all times here, they're in
 // ticks from the first beat.
 type Grid { ticks_per_whole: Nat, boundaries: List<Nat> } where not ticks_per_whole.is_zero()
@@ -186,6 +209,18 @@ fn Grid.sits_well(self, start: Nat, end: Nat, is_rest: Bool) -> Bool {
     invariant every done in first..beat { @has_undotted(done) }
 
     if not @is_undotted(beat) { return false }
+  }
+
+  true
+}
+
+// Says whether notes of these lengths all sit well, one after another.
+fn Grid.all_sit_well(self, lengths: [Nat], start: Nat, is_rest: Bool) -> Bool {
+  var from = start
+  for length in lengths {
+    to = from.add(length)
+    if not @sits_well(from, to, is_rest) { return false }
+    from = to
   }
 
   true

@@ -46,7 +46,8 @@ pub spec fn Timeline.counts(self, bar: Bar) -> Bool {
     and @start.value() == if bar.mark == :pickup { max(@bar.value() - total(@notes), 0) } else { 0 }
 }
 
-pub fn Timeline.new(bar: Bar) -> Timeline {
+// The ticks are fine enough to count any `others` too.
+pub fn Timeline.new(bar: Bar, others: [Fraction] = []) -> Timeline {
   claim result.counts(bar)
 
   // The last beat ends at the bar line.
@@ -60,7 +61,7 @@ pub fn Timeline.new(bar: Bar) -> Timeline {
   }
 
   notes = bar.notes.map(note => note.duration())
-  ticks_per_whole = fraction.common_ticks(notes + bar.meter.beats + [bar.meter.length])
+  ticks_per_whole = fraction.common_ticks(notes + bar.meter.beats + [bar.meter.length] + others)
   var timeline = Timeline {
     ticks_per_whole,
     bar: bar.meter.length.in_ticks(ticks_per_whole),

@@ -62,6 +62,11 @@ expect_exit 1 repeats-to-respell --respell
 expect_count 2 err "this note can't be respelled"
 cmp repeats-to-respell out
 
+{ piece 1 '1/4 1/4 | time 2/4 = 3/8 + 1/8\n'; piece 100000 '%|' | tail -n 1; } > hidden-beats
+expect_exit 1 hidden-beats --respell
+expect_count 100000 err 'this repeat hides a beat, so write it out'
+cmp hidden-beats out
+
 # One note covers 100,000 beats, and then each of 100,000 notes covers one.
 awk 'BEGIN {
   printf "time 100000/4 = 1/4"; for (i = 1; i < 100000; i++) printf " + 1/4"
