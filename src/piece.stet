@@ -119,6 +119,14 @@ pub spec fn repeats_are_exact(bars: [Bar]) -> Bool {
   }
 }
 
+// The index of the bar in which this one's notes were typed.
+pub spec fn typed_at(bars: [Bar], index: Int) -> Int {
+  require 0 <= index < bars.size
+  claim 0 <= result <= index and (result == 0 or bars[result].repeat_sign is none)
+
+  if index > 0 and bars[index].repeat_sign is not none { typed_at(bars, index - 1) } else { index }
+}
+
 pub spec fn repeat_signs_of(bars: [Bar]) -> [Token] { bars.filter_map(bar => bar.repeat_sign) }
 
 pub spec fn ends_with_tie(notes: [Note]) -> Bool {

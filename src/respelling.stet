@@ -1,6 +1,6 @@
 // Rewrites a whole piece with its notes and rests respelled.
 import ./parser
-import ./piece { Bar, Note }
+import ./piece { Bar, Note, typed_at }
 import ./report
 import ./rules
 import ./shape { Shape }
@@ -20,7 +20,8 @@ pub fn respell(source: Source, bytes: [u8]) -> Respelled {
   claim if parsed succeeds {
     any made: AllChanges {
       made.by_bar.size == parsed.size
-        and (every at, changes in made.by_bar { changes.are_right_for(parsed[at]) })
+        and are_right(made.by_bar, parsed)
+        and (if result.problems.is_empty() { all_sits_well(made.by_bar, parsed) })
         and result.problems == made.by_bar.flat_map(changes => changes.problems)
         and any all: List<Replacement> {
           all == made.by_bar.flat_map(changes => changes.replacements)
@@ -40,7 +41,16 @@ pub fn respell(source: Source, bytes: [u8]) -> Respelled {
   var typed = 0, spellings: List<Spelling>? = none
   spec var by_bar: [Changes] = []
   for index, bar in bars {
-    invariant by_bar.size == index and every at, done in by_bar { done.are_right_for(bars[at]) }
+    invariant by_bar.size == index and are_right(by_bar, bars)
+    invariant if index == 0 {
+      typed == 0 and spellings is none
+    } else {
+      typed == typed_at(bars, index - 1)
+        and spellings == by_bar[typed].spellings
+        and bars[typed].notes == bars[index - 1].notes
+    }
+
+    invariant if spellings is some(printed) { spelling.all_suit(printed, bars[typed]) }
     invariant problems == by_bar.flat_map(done => done.problems)
     invariant replacements == by_bar.flat_map(done => done.replacements)
     invariant if problems.is_empty() {
@@ -57,6 +67,10 @@ pub fn respell(source: Source, bytes: [u8]) -> Respelled {
     }
   }
 
+  prove if problems.is_empty() { all_sits_well(by_bar, bars) } by {
+    unreported_bars_sit_well(by_bar, bars)
+  }
+
   Respelled { piece: source.replace_tokens(bytes, replacements), problems }
 }
 
@@ -69,19 +83,64 @@ data Changes {
 
 spec data AllChanges { by_bar: [Changes] }
 
-// A bar that doesn't pass is only reported, and a repeat that does is left alone. In any other,
-// each note has a spelling that suits it, and is replaced or reported, in order, as that says.
-spec fn Changes.are_right_for(self, bar: Bar) -> Bool {
+// Says whether these are the changes for the piece's first bars.
+spec fn are_right(by_bar: [Changes], bars: [Bar]) -> Bool {
+  by_bar.size <= bars.size and every at, changes in by_bar {
+    changes.are_right_for(bars[at], by_bar[typed_at(bars, at)].spellings)
+  }
+}
+
+// `printed` is how the bar's notes are spelled where they were typed.
+//
+// A bar that doesn't pass is only reported. A repeat that does is left alone, and is reported just
+// when it hides a beat. In any other, each note has a spelling that suits it, and is replaced or
+// reported, in order, as that says.
+spec fn Changes.are_right_for(self, bar: Bar, printed: List<Spelling>?) -> Bool {
   if not rules.passes(bar) {
-    return @replacements.size == 0 and @problems.size == 1 and wording.explains(@problems[0], bar)
+    return @spellings is none
+      and @replacements.size == 0
+      and @problems.size == 1
+      and wording.explains(@problems[0], bar)
   }
 
-  if bar.repeat_sign is not none { return @replacements.size == 0 and @problems.size == 0 }
+  if bar.repeat_sign is not none {
+    if @replacements.size > 0 { return false }
+    if printed is some(spellings) and not spelling.all_show_the_beats(spellings, bar) {
+      return @problems.size == 1 and wording.says_it_hides_a_beat(@problems[0], bar)
+    }
 
-  any spellings: List<Spelling> {
-    spellings.size == bar.notes.size
-      and (every at, spelled in spellings { spelled.suits(bar, at) })
-      and @follow(spellings, bar, bar.notes.size)
+    return @problems.size == 0
+  }
+
+  @spellings is some(spellings)
+    and spelling.all_suit(spellings, bar)
+    and @follow(spellings, bar, bar.notes.size)
+}
+
+// Says whether every note and rest outside a tuplet sits well, in each bar that plays it.
+spec fn all_sits_well(by_bar: [Changes], bars: [Bar]) -> Bool {
+  by_bar.size == bars.size and every at, bar in bars {
+    by_bar[typed_at(bars, at)].spellings is some(printed)
+      and (every spelled in printed { spelled is not :impossible })
+      and spelling.all_show_the_beats(printed, bar)
+  }
+}
+
+proof fn unreported_bars_sit_well(by_bar: [Changes], bars: [Bar]) {
+  require by_bar.size == bars.size, are_right(by_bar, bars), piece.repeats_are_exact(bars)
+  require every changes in by_bar { changes.problems.size == 0 }
+  claim all_sits_well(by_bar, bars)
+
+  prove every at, bar in bars {
+    if bar.repeat_sign is none {
+      by_bar[at].spellings is some(printed)
+        and (every spelled in printed { spelled is not :impossible })
+        and spelling.all_show_the_beats(printed, bar)
+    }
+  } by {
+    if bar.repeat_sign is none and by_bar[at].spellings is some(printed) {
+      spelling.suiting_shows_the_beats(printed, bar)
+    }
   }
 }
 
@@ -109,7 +168,9 @@ spec fn replaces(replacement: Replacement, note: Note, shapes: [Shape]) -> Bool 
 // spelled.
 fn changes_to(bar: Bar, typed: Bar, repeated: List<Spelling>?) -> Changes {
   proved require spelling.only_tuplets_scale(bar)
-  claim result.are_right_for(bar)
+  proved require if repeated is some(printed) { spelling.all_suit(printed, typed) }
+  proved require if bar.repeat_sign is not none { bar.notes == typed.notes and bar.mark is none }
+  claim result.are_right_for(bar, repeated)
 
   timeline = Timeline(bar)
   if report.fill_problem(bar, timeline) is some(problem) { return Changes { problems: [problem] } }

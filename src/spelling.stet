@@ -7,7 +7,7 @@ import ./piece { Bar, Note, duration_of }
 import ./rational { Rational }
 import ./rules
 import ./shape { Shape }
-import ./timeline { Timeline, distance, total }
+import ./timeline { Timeline, distance, ticks_add_up, total }
 
 const max_shapes = 16  // This limit is the owner's, and is for each note.
 
@@ -22,17 +22,24 @@ pub spec fn can_replace(shapes: [Shape], bar: Bar, at: Int) -> Bool {
   require 0 <= at < bar.notes.size
 
   note = bar.notes[at]
-  start = rules.time_after(bar, at)
   1 <= shapes.size <= 16
     and rational.sum(shape.values(shapes)).equals(note.written.value())
-    and (note.depth > 0 or every index in 0..shapes.size {
-      rules.sits_well(
-        bar,
-        start.plus(rational.sum(shape.values(shapes[..index]))),
-        start.plus(rational.sum(shape.values(shapes[..index + 1]))),
-        note.is_rest,
-      )
-    })
+    and (note.depth > 0 or sit_well(shapes, bar, at))
+}
+
+// Says whether each of these shapes sits well, if they start where the bar's note does.
+pub spec fn sit_well(shapes: [Shape], bar: Bar, at: Int) -> Bool {
+  require 0 <= at < bar.notes.size
+
+  start = rules.time_after(bar, at)
+  every index in 0..shapes.size {
+    rules.sits_well(
+      bar,
+      start.plus(rational.sum(shape.values(shapes[..index]))),
+      start.plus(rational.sum(shape.values(shapes[..index + 1]))),
+      bar.notes[at].is_rest,
+    )
+  }
 }
 
 // Says whether the note is as long as this shape, and sits well or is in a tuplet.
@@ -61,6 +68,31 @@ pub spec fn Spelling.suits(self, bar: Bar, at: Int) -> Bool {
     :whole_bar_rest => false
     :impossible => every single: Shape { not is_already(single, bar, at) }
   }
+}
+
+pub spec fn all_suit(spellings: [Spelling], bar: Bar) -> Bool {
+  spellings.size == bar.notes.size and every at, spelling in spellings { spelling.suits(bar, at) }
+}
+
+// Says whether what's printed for a note sits well where this bar plays it. One that's in a tuplet,
+// or can't be respelled, doesn't count.
+pub spec fn Spelling.shows_the_beats(self, bar: Bar, at: Int) -> Bool {
+  opaque
+
+  require 0 <= at < bar.notes.size
+
+  if bar.notes[at].depth > 0 { return true }
+  match self {
+    :shapes(shapes) => sit_well(shapes, bar, at)
+    :whole_bar_rest =>
+      rules.sits_well(bar, rules.time_after(bar, at), rules.time_after(bar, at + 1), true)
+    :impossible => true
+  }
+}
+
+pub spec fn all_show_the_beats(spellings: [Spelling], bar: Bar) -> Bool {
+  spellings.size == bar.notes.size
+    and every at, spelling in spellings { spelling.shows_the_beats(bar, at) }
 }
 
 // A note that's in no tuplet lasts as long as it's written.
@@ -120,15 +152,35 @@ pub fn of_bar(bar: Bar, timeline: Timeline) -> List<Spelling> {
 // Says whether a shape that was chosen for the typed bar, outside a tuplet, sits badly in its
 // repeat.
 pub fn hide_a_beat(spellings: [Spelling], typed: Bar, repeat: Bar) -> Bool {
-  if repeat.meter == typed.meter { return false }
+  proved require all_suit(spellings, typed), only_tuplets_scale(repeat)
+  proved require repeat.notes == typed.notes, repeat.mark is none, rules.passes(repeat)
+  claim result == not all_show_the_beats(spellings, repeat)
+
+  if repeat.meter == typed.meter {
+    proof suiting_shows_the_beats(spellings, typed)
+    proof the_same_meter_hides_nothing(spellings, typed, repeat)
+    return false
+  }
 
   // The typed bar's beats may have cut a note more finely than the repeat's own ticks would.
   timeline = Timeline(repeat, spellings.flat_map(spelling => spelling.lengths()))
+  proof timeline.fills_as(repeat)
   grid = Grid(timeline)
-  var start = timeline.start
+  var start = copy timeline.start
   for at, note in repeat.notes {
-    lengths = spellings[at].lengths().map(length => length.in_ticks(timeline.ticks_per_whole))
-    if note.depth == 0 and not grid.all_sit_well(lengths, start, note.is_rest) { return true }
+    invariant start.value() == timeline.time_after(at)
+    invariant every done in 0..at { spellings[done].shows_the_beats(repeat, done) }
+
+    if note.depth == 0 and spellings[at] is :shapes(shapes) {
+      lengths = shapes.map(each_shape => each_shape.length().in_ticks(timeline.ticks_per_whole))
+      proof grid.judges_shapes(timeline, repeat, at, shapes, lengths)
+      if not grid.all_sit_well(lengths, start, note.is_rest) {
+        prove not spellings[at].shows_the_beats(repeat, at)
+        return true
+      }
+    }
+
+    prove spellings[at].shows_the_beats(repeat, at) by { a_whole_bar_rest_sits_well(repeat) }
     start = start.add(timeline.notes[at])
   }
 
@@ -216,9 +268,18 @@ fn Grid.sits_well(self, start: Nat, end: Nat, is_rest: Bool) -> Bool {
 
 // Says whether notes of these lengths all sit well, one after another.
 fn Grid.all_sit_well(self, lengths: [Nat], start: Nat, is_rest: Bool) -> Bool {
+  proved require start.value() + total(lengths) <= @end()
+  proved require every length in lengths { length.value() > 0 }
+  claim result == every at in 0..lengths.size { @holds_one_of(lengths, at, start.value(), is_rest) }
+
   var from = start
-  for length in lengths {
+  for at, length in lengths {
+    invariant from.value() == start.value() + total(lengths[..at])
+    invariant every done in 0..at { @holds_one_of(lengths, done, start.value(), is_rest) }
+
     to = from.add(length)
+    prove @holds_one_of(lengths, at, start.value(), is_rest)
+      == @holds(2 * from.value(), 2 * to.value(), is_rest)
     if not @sits_well(from, to, is_rest) { return false }
     from = to
   }

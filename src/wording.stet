@@ -91,3 +91,8 @@ pub spec fn says_it_cannot_be_respelled(problem: Problem, bar: Bar, at: Int) -> 
   problem.at == bar.notes[at].token
     and problem.message == "bar {bar.number}: this {kind} can't be respelled"
 }
+
+pub spec fn says_it_hides_a_beat(problem: Problem, bar: Bar) -> Bool {
+  bar.repeat_sign == some(problem.at)
+    and problem.message == "bar {bar.number}: this repeat hides a beat, so write it out"
+}

@@ -282,3 +282,109 @@ proof fn Grid.is_already_in_ticks(self, timeline: Timeline, bar: Bar, at: Int, s
   prove end - start == timeline.notes[at].value()
   rational.equals_compare_alike(bar.notes[at].written.value(), @between(start, end), single.value())
 }
+
+// Says whether the note at this position sits well, if notes of these lengths follow one another
+// from the tick `start`.
+spec fn Grid.holds_one_of(self, lengths: [Nat], at: Int, start: Int, is_rest: Bool) -> Bool {
+  require 0 <= at < lengths.size
+
+  @holds(2 * (start + total(lengths[..at])), 2 * (start + total(lengths[..at + 1])), is_rest)
+}
+
+// A note's shapes sit well just when their lengths in ticks do.
+proof fn Grid.judges_shapes(
+  self,
+  timeline: Timeline,
+  bar: Bar,
+  at: Int,
+  shapes: [Shape],
+  lengths: [Nat],
+) {
+  require @is_of(timeline), timeline.counts(bar), only_tuplets_scale(bar)
+  require 0 <= at < bar.notes.size, bar.notes[at].depth == 0, lengths.size == shapes.size
+  require rational.sum(shape.values(shapes)).equals(bar.notes[at].written.value())
+  require every index, length in lengths {
+    timeline.measures(shapes[index].value(), length.value())
+  }
+
+  spec from = timeline.time_after(at)
+  spec is_rest = bar.notes[at].is_rest
+  claim total(lengths) == timeline.notes[at].value()
+  claim every length in lengths { length.value() > 0 }
+  claim sit_well(shapes, bar, at)
+    == every index in 0..lengths.size { @holds_one_of(lengths, index, from, is_rest) }
+
+  spec whole = @ticks_per_whole.value()
+  spec start = rules.time_after(bar, at)
+  timeline.measures_times(bar, at, 0)
+  ticks_add_up(shape.values(shapes), lengths, whole)
+  counts_compare(
+    rational.sum(shape.values(shapes)),
+    bar.notes[at].written.value(),
+    total(lengths),
+    timeline.notes[at].value(),
+    whole,
+  )
+  prove every count in 0..=shapes.size {
+    is_counted(
+      start.plus(rational.sum(shape.values(shapes[..count]))),
+      2 * (from + total(lengths[..count])),
+      @halves_per_whole(),
+    )
+  } by {
+    ticks_add_up(shape.values(shapes[..count]), lengths[..count], whole)
+    counts_add(
+      start,
+      rational.sum(shape.values(shapes[..count])),
+      from,
+      total(lengths[..count]),
+      whole,
+    )
+  }
+
+  prove every index in 0..shapes.size {
+    rules.sits_well(
+      bar,
+      start.plus(rational.sum(shape.values(shapes[..index]))),
+      start.plus(rational.sum(shape.values(shapes[..index + 1]))),
+      is_rest,
+    ) == @holds_one_of(lengths, index, from, is_rest)
+  } by {
+    @sitting_agrees(
+      timeline,
+      bar,
+      start.plus(rational.sum(shape.values(shapes[..index]))),
+      start.plus(rational.sum(shape.values(shapes[..index + 1]))),
+      2 * (from + total(lengths[..index])),
+      2 * (from + total(lengths[..index + 1])),
+      is_rest,
+    )
+  }
+}
+
+// It starts on the first boundary, and ends on the last.
+proof fn a_whole_bar_rest_sits_well(bar: Bar) {
+  claim if rules.is_whole_bar_rest(bar) {
+    rules.sits_well(bar, rules.time_after(bar, 0), rules.time_after(bar, 1), true)
+  }
+
+  if rules.is_whole_bar_rest(bar) {
+    last = rules.boundary(bar, bar.meter.beats.size)
+    rational.equals_compare_alike(last, rules.length_of(bar), rules.filled(bar))
+    prove rules.boundary(bar, 0).equals(rules.time_after(bar, 0))
+    prove last.equals(rules.time_after(bar, 1))
+  }
+}
+
+pub proof fn suiting_shows_the_beats(spellings: [Spelling], bar: Bar) {
+  require all_suit(spellings, bar)
+  claim all_show_the_beats(spellings, bar)
+
+  a_whole_bar_rest_sits_well(bar)
+}
+
+proof fn the_same_meter_hides_nothing(spellings: [Spelling], typed: Bar, repeat: Bar) {
+  require all_show_the_beats(spellings, typed), not rules.is_short(repeat)
+  require repeat.notes == typed.notes, repeat.meter == typed.meter
+  claim all_show_the_beats(spellings, repeat)
+}

@@ -2,7 +2,7 @@
 part of timeline
 
 // If each length is counted exactly, then so is their sum.
-proof fn ticks_add_up(lengths: [Rational], ticks: [Nat], whole: Int) {
+pub proof fn ticks_add_up(lengths: [Rational], ticks: [Nat], whole: Int) {
   require ticks.size == lengths.size
   require every at, length in lengths { length.equals(rational.of(ticks[at].value(), whole)) }
   claim rational.sum(lengths).equals(rational.of(total(ticks), whole))
