@@ -9,8 +9,7 @@ import ./spelling { Spelling }
 import ./timeline { Timeline }
 import ./wording
 
-// `piece` is bytes, since a comment may be in any encoding. It's empty if the piece can't be
-// parsed.
+// `piece` is bytes, since a comment needn't be UTF-8. It's empty if the piece can't be parsed.
 pub data Respelled { piece: List<u8> = [], problems: List<Problem> }
 
 // `source` has to be made from `bytes`.

@@ -36,6 +36,10 @@ test "an ellipsis in Windows-1252 isn't taken for U+0085, and doesn't end a comm
   expect places(concat(["# rit", [0x85], " 1/4\n1/8"])) == "2:1 1/8"
 }
 
+test "a line break's bytes end a comment, even if they're two characters of Windows-1251" {
+  expect places(concat(["1/2 | # ", [0xc2, 0x85], " 1/2"])) == "1:1 1/2, 1:5 |, 2:2 1/2"
+}
+
 // These are the characters that Unicode says have to end a line, worked out from their properties
 // so as not to share the code's list: white space that moves the cursor, and isn't a tab.
 fn starts_new_line(char: Char) -> Bool {
