@@ -84,6 +84,7 @@ pub fn Bar.completes(self, before: Bar) -> Bool {
   halves = [before.filled(), @filled()]
   together = fraction.sum(halves)
 
+  // These sums have other denominators than the rule's, but the same values.
   spec exact = rules.filled(before).plus(rules.filled(self))
   spec added = halves[0].value().plus(halves[1].value())
   proof rational.equals_add_alike(

@@ -20,7 +20,7 @@ pub fn respell(source: Source, bytes: [u8]) -> Respelled {
     any made: AllChanges {
       made.by_bar.size == parsed.size
         and are_right(made.by_bar, parsed)
-        and (if result.problems.is_empty() { all_sits_well(made.by_bar, parsed) })
+        and (if result.problems.is_empty() { no_beat_is_hidden(made.by_bar, parsed) })
         and result.problems == made.by_bar.flat_map(changes => changes.problems)
         and any all: List<Replacement> {
           all == made.by_bar.flat_map(changes => changes.replacements)
@@ -66,7 +66,7 @@ pub fn respell(source: Source, bytes: [u8]) -> Respelled {
     }
   }
 
-  prove if problems.is_empty() { all_sits_well(by_bar, bars) } by {
+  prove if problems.is_empty() { no_beat_is_hidden(by_bar, bars) } by {
     unreported_bars_sit_well(by_bar, bars)
   }
 
@@ -117,7 +117,7 @@ spec fn Changes.are_right_for(self, bar: Bar, printed: List<Spelling>?) -> Bool 
 }
 
 // Says whether every note and rest outside a tuplet sits well, in each bar that plays it.
-spec fn all_sits_well(by_bar: [Changes], bars: [Bar]) -> Bool {
+spec fn no_beat_is_hidden(by_bar: [Changes], bars: [Bar]) -> Bool {
   by_bar.size == bars.size and every at, bar in bars {
     by_bar[typed_at(bars, at)].spellings is some(printed)
       and (every spelled in printed { spelled is not :impossible })
@@ -128,7 +128,7 @@ spec fn all_sits_well(by_bar: [Changes], bars: [Bar]) -> Bool {
 proof fn unreported_bars_sit_well(by_bar: [Changes], bars: [Bar]) {
   require by_bar.size == bars.size, are_right(by_bar, bars), piece.repeats_are_exact(bars)
   require every changes in by_bar { changes.problems.size == 0 }
-  claim all_sits_well(by_bar, bars)
+  claim no_beat_is_hidden(by_bar, bars)
 
   prove every at, bar in bars {
     if bar.repeat_sign is none {

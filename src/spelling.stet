@@ -169,7 +169,6 @@ pub fn hide_a_beat(spellings: [Spelling], typed: Bar, repeat: Bar) -> Bool {
   var start = copy timeline.start
   for at, note in repeat.notes {
     invariant start.value() == timeline.time_after(at)
-    invariant every done in 0..at { spellings[done].shows_the_beats(repeat, done) }
 
     if note.depth == 0 and spellings[at] is :shapes(shapes) {
       lengths = shapes.map(each_shape => each_shape.length().in_ticks(timeline.ticks_per_whole))
@@ -230,8 +229,6 @@ fn Grid.shapes_for(self, start: Nat, end: Nat, is_rest: Bool) -> List<Shape>? {
 
   var shapes = List<Shape>(), from = start
   while from.compare(end) < 0 {
-    invariant start.value() <= from.value() <= end.value() and shapes.size <= max_shapes
-
     // The shapes so far reach just to `from`, and each of them sits well.
     invariant @lays_well(shapes, start.value(), from.value(), is_rest)
 
@@ -275,7 +272,6 @@ fn Grid.all_sit_well(self, lengths: [Nat], start: Nat, is_rest: Bool) -> Bool {
   var from = start
   for at, length in lengths {
     invariant from.value() == start.value() + total(lengths[..at])
-    invariant every done in 0..at { @holds_one_of(lengths, done, start.value(), is_rest) }
 
     to = from.add(length)
     prove @holds_one_of(lengths, at, start.value(), is_rest)

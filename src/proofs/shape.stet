@@ -61,10 +61,5 @@ proof fn reads_back(shape: Shape, plain: [u8], dots: [u8]) {
   decimal_back(above)
   decimal_back(below)
   prove (plain + dots).count(byte => byte == '.') == dots.size
-  prove (plain + dots)[..plain.size] == plain
-  prove plain.cut('/').0 == decimal(above)
-  prove (plain.cut('/').1 else "") == decimal(below)
-  prove notation.length_of(plain + dots)
-    == fraction.dotted_value(rational.of(above, below), shape.dots)
   prove fraction.dotted_value(rational.of(above, below), shape.dots).equals(shape.value())
 }

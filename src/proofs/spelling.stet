@@ -90,9 +90,6 @@ proof fn Grid.lays_both(
   claim @lays_well(first + second, start, end, is_rest)
 
   spec both = first + second
-  prove every count in 0..=first.size {
-    @time_after(both, start, count) == @time_after(first, start, count)
-  }
 
   prove every count in first.size..=both.size {
     @time_after(both, start, count) == @time_after(second, middle, count - first.size)
@@ -362,7 +359,6 @@ proof fn Grid.judges_shapes(
   }
 }
 
-// It starts on the first boundary, and ends on the last.
 proof fn a_whole_bar_rest_sits_well(bar: Bar) {
   claim if rules.is_whole_bar_rest(bar) {
     rules.sits_well(bar, rules.time_after(bar, 0), rules.time_after(bar, 1), true)
@@ -371,8 +367,10 @@ proof fn a_whole_bar_rest_sits_well(bar: Bar) {
   if rules.is_whole_bar_rest(bar) {
     last = rules.boundary(bar, bar.meter.beats.size)
     rational.equals_compare_alike(last, rules.length_of(bar), rules.filled(bar))
+
+    // It starts on the first boundary, and ends on the last.
     prove rules.boundary(bar, 0).equals(rules.time_after(bar, 0))
-    prove last.equals(rules.time_after(bar, 1))
+      and last.equals(rules.time_after(bar, 1))
   }
 }
 

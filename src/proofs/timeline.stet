@@ -85,7 +85,6 @@ pub proof fn Timeline.times_agree(self, bar: Bar, notes: Int, beats: Int) {
   spec length = rules.length_of(bar)
   @ticks_combine(length, rules.filled(bar), @bar.value(), total(@notes))
   ticks_add_up(fraction.values(bar.meter.beats[..beats]), @beats[..beats], @ticks_per_whole.value())
-  @ticks_compare(length, time, @bar.value(), @time_after(notes))
   @ticks_compare(time, boundary, @time_after(notes), total(@beats[..beats]))
 }
 
