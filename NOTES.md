@@ -67,6 +67,8 @@ None.
   its code, ahead of any other mistake. That includes a no-break space. A byte that isn't UTF-8 is
   shown as U+FFFD.
 - A note that can't be respelled is only a mistake with `--respell`. Its bar still passes the check.
+- A `%` that hides a beat is only a mistake with `--respell` too. Each `%` of a run is judged by the
+  last bar that was typed, even if a `%` between them is overfull or short.
 - The limit of 16 shapes is for all of a note's parts together. Tied notes have 16 each.
 - For respelling, "the bar's ends" are the meter's. Where a short pickup starts or a short partial
   bar stops is only a boundary if a beat begins there.
