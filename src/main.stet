@@ -60,7 +60,7 @@ fn main() -> u8 {
       result == 3
         or io.printed()
           == if given.respell {
-            respelling.respell(Source(bytes), bytes).piece
+            respelling.respell(Source(bytes)).piece
           } else {
             report.check(Source(bytes)).listing.bytes
           }
@@ -73,7 +73,7 @@ fn main() -> u8 {
         source == Source(bytes)
           and problems
             == if given.respell {
-              respelling.respell(source, bytes).problems
+              respelling.respell(source).problems
             } else {
               report.check(source).problems
             }
@@ -114,7 +114,7 @@ fn main() -> u8 {
 
   source = Source(bytes)
   (output, problems) = if options.respell {
-    respelled = respelling.respell(source, bytes)
+    respelled = respelling.respell(source)
     (respelled.piece, respelled.problems)
   } else {
     checked = report.check(source)
@@ -130,7 +130,7 @@ fn main() -> u8 {
 
 spec fn is_right(options: Options, bytes: [u8]) -> Bool {
   if options.respell {
-    respelling.respell(Source(bytes), bytes).problems.is_empty()
+    respelling.respell(Source(bytes)).problems.is_empty()
   } else {
     report.is_right(Source(bytes))
   }

@@ -25,8 +25,7 @@ data Changes {
   problems: List<Problem> = [],
 }
 
-// `source` has to be made from `bytes`.
-pub fn respell(source: Source, bytes: [u8]) -> Respelled {
+pub fn respell(source: Source) -> Respelled {
   spec parsed = parser.parse(source.tokens())
   claim if parsed fails problem { result.problems == [problem] and result.piece.size == 0 }
   claim if parsed succeeds {
@@ -37,7 +36,7 @@ pub fn respell(source: Source, bytes: [u8]) -> Respelled {
         and result.problems == made.by_bar.flat_map(changes => changes.problems)
         and any all: List<Replacement> {
           all == made.by_bar.flat_map(changes => changes.replacements)
-            and result.piece == source.replace_tokens(bytes, all)
+            and result.piece == source.replace_tokens(all)
         }
     }
   }
@@ -82,7 +81,7 @@ pub fn respell(source: Source, bytes: [u8]) -> Respelled {
     unreported_bars_sit_well(by_bar, bars)
   }
 
-  Respelled { piece: source.replace_tokens(bytes, replacements), problems }
+  Respelled { piece: source.replace_tokens(replacements), problems }
 }
 
 // A repeat's notes are replaced or reported just once, for the bar in which they were typed. So all

@@ -2,8 +2,7 @@ const two_four = "time 2/4 = 1/4 + 1/4\n"
 
 // Returns what's printed after the meter, and then the problems, with a semicolon before each.
 fn respelled(music: Str) -> Text {
-  text = two_four + music
-  result = respell(Source(text), text)
+  result = respell(Source(two_four + music))
   output = result.piece.utf8() else panic("the piece was UTF-8")
   problems = result.problems.map(found => "; {found.at.line}:{found.at.column}: {found.message}")
   output.trim_prefix(two_four) + problems.join("")

@@ -274,7 +274,7 @@ fn model_piece_with_repeats(drawn: [RepeatedBar]) -> ModelPiece {
   piece
 }
 
-fn respelled(bytes: [u8]) -> Respelled { respelling.respell(Source(bytes), bytes) }
+fn respelled(bytes: [u8]) -> Respelled { respelling.respell(Source(bytes)) }
 
 fn expect_as_modeled(piece: ModelPiece) {
   result = respelled(piece.input)

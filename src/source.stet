@@ -11,12 +11,14 @@ pub data Problem { at: Token, message: Text }
 // What to write in place of a token.
 pub data Replacement { at: Token, text: Text }
 
-pub type Source { lines: List<List<u8>> }
+// A file's own bytes, and where its lines are in them. They aren't decoded, since a comment needn't
+// be UTF-8.
+pub type Source { bytes: [u8], lines: List<Line> }
+
+// The offsets at which a line starts and ends, without its line break or a byte order mark.
+type Line { start: Size, end: Size }
 
 const byte_order_mark = "\u{feff}"
-
-// These end a line, as LF does. CR LF comes first so that it counts as one.
-const other_line_breaks: List<Text> = ["\r\n", "\r", "\u{b}", "\u{85}", "\u{2028}", "\u{2029}"]
 
 // This ends a comment but counts as a space, since editors give it no line number of its own.
 const page_break: u8 = '\u{c}'
@@ -30,17 +32,44 @@ const context_bytes = 60
 
 const max_char_bytes = 4
 
-// The lines aren't decoded, since a comment needn't be UTF-8.
 pub fn Source.new(bytes: [u8]) -> Source {
-  var text = copy (bytes.strip_prefix(byte_order_mark) else bytes)
-  for line_break in other_line_breaks { text = text.replace(line_break, "\n") }
-  Source { lines: text.split('\n').map(line => copy line) }
+  var start = if bytes.starts_with(byte_order_mark) { byte_order_mark.size } else { 0 }
+  var lines = List<Line>()
+  while next_line_break(bytes, start) is some((end, size)) {
+    lines.push(Line { start, end })
+    start = end + size
+  }
+
+  lines.push(Line { start, end: bytes.size })
+  Source { bytes, lines }
+}
+
+// Returns the offset and the size of the first line break from `start` on.
+fn next_line_break(bytes: [u8], start: Size) -> (Size, Size)? {
+  for at in start..bytes.size {
+    match bytes[at] {
+      '\r' if bytes[at..].starts_with("\r\n") => return (at, 2)
+      '\n' | '\r' | '\u{b}' => return (at, 1)
+      0xc2 if bytes[at..] is [_, 0x85, ..] => return (at, 2)               // U+0085
+      0xe2 if bytes[at..] is [_, 0x80, 0xa8 | 0xa9, ..] => return (at, 3)  // U+2028 and U+2029
+      else => {}
+    }
+  }
+
+  none
+}
+
+// Lines count from 1.
+fn Source.line(self, number: Int) -> [u8] {
+  Line { start, end } = @lines[number - 1]
+  @bytes[start..end]
 }
 
 // A token is a punctuation mark or a word. A comment runs from # to a line break or a page break.
 pub fn Source.tokens(self) -> List<Token> {
   var tokens = List<Token>()
-  for index, line in @lines {
+  for number in 1..=@lines.size {
+    line = @line(number)
     var start = line.skip(0, spaces)
     while start < line.size {
       rest = line[start..]
@@ -50,7 +79,7 @@ pub fn Source.tokens(self) -> List<Token> {
       }
 
       size = if punctuation.has(rest[0]) { 1 } else { rest.find_in(word_ends) else rest.size }
-      tokens.push(Token { text: rest[..size].utf8_lossy(), line: index + 1, column: start + 1 })
+      tokens.push(Token { text: rest[..size].utf8_lossy(), line: number, column: start + 1 })
       start = line.skip(start + size, spaces)
     }
   }
@@ -58,33 +87,19 @@ pub fn Source.tokens(self) -> List<Token> {
   tokens
 }
 
-// Returns the bytes that this source was made from, with some tokens replaced. Those have to be
-// printable ASCII, and in order.
-//
-// A line and a column don't give an offset in the bytes, since `new` drops the line breaks. But it
-// keeps each printable ASCII character and adds none, so this pairs those off.
-pub fn Source.replace_tokens(self, bytes: [u8], replacements: [Replacement]) -> List<u8> {
-  var output = List<u8>(), offset = 0, copied = 0, done = 0
-  for index, line in @lines {
-    for at, byte in line {
-      if byte is not '!'..='~' { continue }
-
-      offset += bytes[offset..].find(byte) else panic("the source was made from these bytes")
-      if replacements.get(done) is some(next)
-          and next.at.line == index + 1
-          and next.at.column == at + 1 {
-        output.extend(bytes[copied..offset])
-        output.extend(next.text)
-        copied = offset + next.at.text.size
-        done += 1
-      }
-
-      offset += 1
-    }
+// Returns the file with some of its tokens replaced. Those have to be in order, and in UTF-8, so
+// that each is as long as its text.
+pub fn Source.replace_tokens(self, replacements: [Replacement]) -> List<u8> {
+  var output = List<u8>(), copied = 0
+  for replacement in replacements {
+    token = replacement.at
+    offset = @lines[token.line - 1].start + token.column - 1
+    output.extend(@bytes[copied..offset])
+    output.extend(replacement.text)
+    copied = offset + token.text.size
   }
 
-  if done < replacements.size { panic("the tokens are this source's, and in order") }
-  output.extend(bytes[copied..])
+  output.extend(@bytes[copied..])
   output
 }
 
@@ -100,7 +115,7 @@ pub fn Source.describe(self, name: Str, problem: Problem) -> Text {
   }
 
   at = problem.at
-  line = @lines[at.line - 1]
+  line = @line(at.line)
   start = at.column - 1
 
   // One line may have many problems, so this decodes only what's shown, and a character more.

@@ -157,7 +157,7 @@ test "a file's name keeps every character but a control code" {
 fn with_notes_split(bytes: [u8]) -> List<u8> {
   source = Source(bytes)
   notes = source.tokens().filter(token => token.text == "5/16")
-  source.replace_tokens(bytes, notes.map(at => Replacement { at, text: "1/4~ 1/16" }))
+  source.replace_tokens(notes.map(at => Replacement { at, text: "1/4~ 1/16" }))
 }
 
 test "a token is replaced, and the same word in a comment isn't" {
