@@ -2,6 +2,8 @@
 //
 // To add or compare lengths, count them in *ticks*: divide the whole note into so many equal parts
 // that each of the lengths is a whole number of them.
+part proofs/fraction
+
 import big { Nat }
 import ./rational { Rational }
 
@@ -21,9 +23,9 @@ pub spec fn Fraction.value(self) -> Rational {
 
 pub spec fn values(lengths: [Fraction]) -> [Rational] { lengths.map(length => length.value()) }
 
-// Says whether this fraction has the same value as `numerator / denominator`.
-pub spec fn Fraction.equals(self, numerator: Int, denominator: Int) -> Bool {
-  @numerator.value() * denominator == numerator * @denominator.value()
+// Says whether a length is exactly so many ticks, if a whole note has `whole` of them.
+pub spec fn is_counted(length: Rational, ticks: Int, whole: Int) -> Bool {
+  length.denominator > 0 and length.equals(rational.of(ticks, whole))
 }
 
 pub fn Fraction.is_less_than(self, other: Fraction) -> Bool {
@@ -73,14 +75,6 @@ pub fn Fraction.dotted(self, dots: Size) -> Fraction {
   }
 }
 
-proof fn dots_add_up(last_addition: Int, dots: Int) {
-  require last_addition >= 0, dots >= 0
-  claim with_dots(last_addition * big.power(2, dots), dots)
-    == last_addition * big.power(2, dots + 1) - last_addition
-
-  if dots > 0 { dots_add_up(last_addition, dots - 1) }
-}
-
 // Returns a number of ticks to the whole note in which all of these lengths can be counted.
 pub fn common_ticks(lengths: [Fraction]) -> Nat {
   claim result.value() > 0
@@ -97,7 +91,7 @@ pub fn common_ticks(lengths: [Fraction]) -> Nat {
 
 // Counts this length in ticks. `ticks_per_whole` has to come from `common_ticks`.
 pub fn Fraction.in_ticks(self, ticks_per_whole: Nat) -> Nat {
-  claim @equals(result.value(), ticks_per_whole.value())
+  claim is_counted(@value(), result.value(), ticks_per_whole.value())
 
   divide_exactly(ticks_per_whole, @denominator).mul(@numerator)
 }
@@ -111,10 +105,10 @@ pub fn sum(lengths: [Fraction]) -> Fraction {
   var ticks = Nat.zero()
   for at, length in lengths {
     // The ticks so far are the sum so far, though the two have different denominators.
-    invariant rational.sum(terms[..at]).equals(rational.of(ticks.value(), whole))
+    invariant is_counted(rational.sum(terms[..at]), ticks.value(), whole)
 
     more = length.in_ticks(ticks_per_whole)
-    proof rational.ticks_add(terms, at, ticks.value(), more.value(), whole)
+    proof counts_combine(rational.sum(terms[..at]), terms[at], ticks.value(), more.value(), whole)
     ticks = ticks.add(more)
   }
 
@@ -122,7 +116,7 @@ pub fn sum(lengths: [Fraction]) -> Fraction {
 }
 
 fn Fraction.in_lowest_terms(self) -> Fraction {
-  claim @equals(result.numerator.value(), result.denominator.value())
+  claim @value().equals(result.value())
 
   common = @numerator.gcd(@denominator)
   Fraction {

@@ -41,13 +41,6 @@ pub spec fn product(factors: [Rational]) -> Rational {
   product(factors[..factors.size - 1]).times(last)
 }
 
-// Adding two counts of the same ticks adds the lengths that they stand for.
-pub proof fn ticks_add(terms: [Rational], at: Int, so_far: Int, more: Int, whole: Int) {
-  require 0 <= at < terms.size
-  require sum(terms[..at]).equals(of(so_far, whole)), terms[at].equals(of(more, whole))
-  claim sum(terms[..at + 1]).equals(of(so_far + more, whole))
-}
-
 // How a value is written doesn't change how it compares with another.
 pub proof fn equals_compare_alike(a: Rational, same: Rational, other: Rational) {
   require a.denominator > 0, same.denominator > 0, a.equals(same)

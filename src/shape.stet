@@ -2,7 +2,7 @@
 part proofs/shape
 
 import big { Nat }
-import ./fraction { Fraction }
+import ./fraction { Fraction, is_counted }
 import ./notation
 import ./rational { Rational }
 
@@ -23,6 +23,10 @@ pub spec fn Shape.ticks(self, ticks_per_whole: Int) -> Int {
   ticks_per_whole * @value().numerator / @value().denominator
 }
 
+pub spec fn tick_counts(shapes: [Shape], ticks_per_whole: Int) -> [Int] {
+  shapes.map(shape => shape.ticks(ticks_per_whole))
+}
+
 pub spec fn total(shapes: [Shape], ticks_per_whole: Int) -> Int {
   shapes.sum(shape => shape.ticks(ticks_per_whole))
 }
@@ -30,7 +34,7 @@ pub spec fn total(shapes: [Shape], ticks_per_whole: Int) -> Int {
 pub spec fn are_whole_ticks(shapes: [Shape], ticks_per_whole: Int) -> Bool {
   every shape in shapes {
     shape.ticks(ticks_per_whole) > 0
-      and shape.value().equals(rational.of(shape.ticks(ticks_per_whole), ticks_per_whole))
+      and is_counted(shape.value(), shape.ticks(ticks_per_whole), ticks_per_whole)
   }
 }
 
@@ -172,7 +176,7 @@ fn Shape.compare(self, length: Fraction) -> Int {
 // Returns none if this shape isn't a whole number of these ticks.
 fn Shape.in_ticks(self, ticks_per_whole: Nat) -> Nat? {
   spec whole = ticks_per_whole.value()
-  claim (result is not none) == @value().equals(rational.of(@ticks(whole), whole))
+  claim (result is not none) == is_counted(@value(), @ticks(whole), whole)
   claim if result is some(ticks) { ticks.value() == @ticks(whole) }
 
   scaled = ticks_per_whole.mul(Nat.from_u64(quarters(@dots)))

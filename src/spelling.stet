@@ -2,12 +2,12 @@
 part proofs/spelling
 
 import big { Nat }
-import ./fraction { Fraction }
+import ./fraction { Fraction, counts_add_up, counts_combine, counts_compare, is_counted }
 import ./piece { Bar, Note, duration_of }
 import ./rational { Rational }
 import ./rules
 import ./shape { Shape }
-import ./timeline { Timeline, distance, ticks_add_up, total }
+import ./timeline { Timeline, distance, tick_counts, total }
 
 const max_shapes = 16  // This limit is the owner's, and is for each note.
 

@@ -2,7 +2,7 @@
 part proofs/timeline
 
 import big { Nat }
-import ./fraction { Fraction }
+import ./fraction { Fraction, counts_add_up, counts_combine, counts_compare, is_counted }
 import ./piece { Bar, duration_of, durations_of }
 import ./rational { Rational }
 import ./rules
@@ -20,6 +20,8 @@ pub type Fill =
   | short(missing: Nat)
   | overfull(note: Size, excess: Nat)  // The first note to pass the bar line, and by how much.
 
+pub spec fn tick_counts(lengths: [Nat]) -> [Int] { lengths.map(length => length.value()) }
+
 pub spec fn total(lengths: [Nat]) -> Int { lengths.sum(length => length.value()) }
 
 // The time in the bar at which its first `count` notes are over.
@@ -29,20 +31,21 @@ pub spec fn Timeline.time_after(self, count: Int) -> Int {
   @start.value() + total(@notes[..count])
 }
 
-// Says whether this is the length of so many ticks.
-pub spec fn Timeline.measures(self, length: Rational, ticks: Int) -> Bool {
-  length.denominator > 0 and length.equals(rational.of(ticks, @ticks_per_whole.value()))
-}
+pub spec fn Timeline.whole(self) -> Int { @ticks_per_whole.value() }
 
 // Says whether every length in the bar is counted exactly, and so is the time before it starts.
 pub spec fn Timeline.counts(self, bar: Bar) -> Bool {
-  @ticks_per_whole.value() > 0
-    and @measures(bar.meter.length.value(), @bar.value())
+  @whole() > 0
+    and is_counted(bar.meter.length.value(), @bar.value(), @whole())
     and total(@beats) == @bar.value()
     and @beats.size == bar.meter.beats.size
     and @notes.size == bar.notes.size
-    and (every at, beat in bar.meter.beats { @measures(beat.value(), @beats[at].value()) })
-    and (every at, note in bar.notes { @measures(duration_of(note), @notes[at].value()) })
+    and (every at, beat in bar.meter.beats {
+      is_counted(beat.value(), @beats[at].value(), @whole())
+    })
+    and (every at, note in bar.notes {
+      is_counted(duration_of(note), @notes[at].value(), @whole())
+    })
     and @start.value() == if bar.mark == :pickup { max(@bar.value() - total(@notes), 0) } else { 0 }
 }
 
@@ -71,12 +74,11 @@ pub fn Timeline.new(bar: Bar, others: [Fraction] = []) -> Timeline {
   }
 
   spec beats = fraction.values(bar.meter.beats)
-  spec size = timeline.ticks_per_whole.value()
-  proof ticks_add_up(beats, timeline.beats, size)
+  proof counts_add_up(beats, tick_counts(timeline.beats), timeline.whole())
   proof rational.equals_compare_alike(
     rational.sum(beats),
     bar.meter.length.value(),
-    rational.of(total(timeline.beats), size),
+    rational.of(total(timeline.beats), timeline.whole()),
   )
 
   if bar.mark == :pickup and timeline.fill() is :short(missing) { timeline.start = missing }
@@ -84,7 +86,7 @@ pub fn Timeline.new(bar: Bar, others: [Fraction] = []) -> Timeline {
 }
 
 pub fn Timeline.as_fraction(self, ticks: Nat) -> Fraction {
-  claim result.value() == rational.of(ticks.value(), @ticks_per_whole.value())
+  claim result.value() == rational.of(ticks.value(), @whole())
 
   Fraction { numerator: ticks, denominator: @ticks_per_whole }
 }

@@ -96,39 +96,6 @@ proof fn Grid.lays_both(
   }
 }
 
-spec fn is_counted(length: Rational, ticks: Int, whole: Int) -> Bool {
-  whole > 0 and length.denominator > 0 and length.equals(rational.of(ticks, whole))
-}
-
-proof fn counts_compare(a: Rational, b: Rational, a_ticks: Int, b_ticks: Int, whole: Int) {
-  require is_counted(a, a_ticks, whole), is_counted(b, b_ticks, whole)
-  claim a.is_less_than(b) == (a_ticks < b_ticks) and b.is_less_than(a) == (b_ticks < a_ticks)
-  claim a.equals(b) == (a_ticks == b_ticks)
-}
-
-proof fn counts_add(a: Rational, b: Rational, a_ticks: Int, b_ticks: Int, whole: Int) {
-  require is_counted(a, a_ticks, whole), is_counted(b, b_ticks, whole)
-  claim is_counted(a.plus(b), a_ticks + b_ticks, whole)
-}
-
-proof fn shapes_are_counted(shapes: [Shape], whole: Int) {
-  require whole > 0, shape.are_whole_ticks(shapes, whole)
-  claim is_counted(rational.sum(shape.values(shapes)), shape.total(shapes, whole), whole)
-
-  if shapes.size > 0 {
-    last = shapes.size - 1
-    shapes_are_counted(shapes[..last], whole)
-    prove shape.values(shapes)[..last] == shape.values(shapes[..last])
-    counts_add(
-      rational.sum(shape.values(shapes[..last])),
-      shapes[last].value(),
-      shape.total(shapes[..last], whole),
-      shapes[last].ticks(whole),
-      whole,
-    )
-  }
-}
-
 proof fn add_up_to(shapes: [Shape], length: Rational) {
   spec whole = 2 * length.denominator
 
@@ -138,7 +105,7 @@ proof fn add_up_to(shapes: [Shape], length: Rational) {
 
   claim rational.sum(shape.values(shapes)).equals(length)
 
-  shapes_are_counted(shapes, whole)
+  counts_add_up(shape.values(shapes), shape.tick_counts(shapes, whole), whole)
 }
 
 proof fn undotted_alike(a: Rational, same: Rational) {
@@ -154,7 +121,7 @@ proof fn Grid.time_agrees(self, timeline: Timeline, bar: Bar, time: Rational, ha
       and rules.boundary(bar, count).is_less_than(time) == (2 * @boundaries[count].value() < halves)
       and rules.boundary(bar, count).equals(time) == (2 * @boundaries[count].value() == halves)
   } by {
-    timeline.measures_times(bar, 0, count)
+    timeline.counts_times(bar, 0, count)
     counts_compare(
       rules.boundary(bar, count),
       time,
@@ -208,8 +175,9 @@ proof fn Grid.replaces(self, timeline: Timeline, bar: Bar, at: Int, shapes: [Sha
   spec whole = @halves_per_whole()
   spec start = rules.time_after(bar, at)
   spec from = timeline.time_after(at)
-  timeline.measures_times(bar, at, 0)
+  timeline.counts_times(bar, at, 0)
   prove is_counted(start, 2 * from, whole)
+  counts_add_up(shape.values(shapes), shape.tick_counts(shapes, whole), whole)
   counts_compare(
     rational.sum(shape.values(shapes)),
     bar.notes[at].written.value(),
@@ -224,8 +192,8 @@ proof fn Grid.replaces(self, timeline: Timeline, bar: Bar, at: Int, shapes: [Sha
       whole,
     )
   } by {
-    shapes_are_counted(shapes[..count], whole)
-    counts_add(
+    counts_add_up(shape.values(shapes[..count]), shape.tick_counts(shapes[..count], whole), whole)
+    counts_combine(
       start,
       rational.sum(shape.values(shapes[..count])),
       2 * from,
@@ -265,8 +233,8 @@ proof fn Grid.is_already_in_ticks(self, timeline: Timeline, bar: Bar, at: Int, s
       and single.value().equals(@between(start, end))
   }
 
-  timeline.measures_times(bar, at, 0)
-  timeline.measures_times(bar, at + 1, 0)
+  timeline.counts_times(bar, at, 0)
+  timeline.counts_times(bar, at + 1, 0)
   @sitting_agrees(
     timeline,
     bar,
@@ -301,7 +269,7 @@ proof fn Grid.judges_shapes(
   require 0 <= at < bar.notes.size, bar.notes[at].depth == 0, lengths.size == shapes.size
   require rational.sum(shape.values(shapes)).equals(bar.notes[at].written.value())
   require every index, length in lengths {
-    timeline.measures(shapes[index].value(), length.value())
+    is_counted(shapes[index].value(), length.value(), timeline.whole())
   }
 
   spec from = timeline.time_after(at)
@@ -313,8 +281,8 @@ proof fn Grid.judges_shapes(
 
   spec whole = @ticks_per_whole.value()
   spec start = rules.time_after(bar, at)
-  timeline.measures_times(bar, at, 0)
-  ticks_add_up(shape.values(shapes), lengths, whole)
+  timeline.counts_times(bar, at, 0)
+  counts_add_up(shape.values(shapes), tick_counts(lengths), whole)
   counts_compare(
     rational.sum(shape.values(shapes)),
     bar.notes[at].written.value(),
@@ -329,8 +297,8 @@ proof fn Grid.judges_shapes(
       @halves_per_whole(),
     )
   } by {
-    ticks_add_up(shape.values(shapes[..count]), lengths[..count], whole)
-    counts_add(
+    counts_add_up(shape.values(shapes[..count]), tick_counts(lengths[..count]), whole)
+    counts_combine(
       start,
       rational.sum(shape.values(shapes[..count])),
       from,

@@ -1,18 +1,6 @@
 // Lemmas that carry what's found in ticks over to the plain fractions of rules.stet.
 part of timeline
 
-// If each length is counted exactly, then so is their sum.
-pub proof fn ticks_add_up(lengths: [Rational], ticks: [Nat], whole: Int) {
-  require ticks.size == lengths.size
-  require every at, length in lengths { length.equals(rational.of(ticks[at].value(), whole)) }
-  claim rational.sum(lengths).equals(rational.of(total(ticks), whole))
-
-  if lengths.size > 0 {
-    last = lengths.size - 1
-    ticks_add_up(lengths[..last], ticks[..last], whole)
-  }
-}
-
 // Counting in ticks finds what plain fractions would.
 pub proof fn Timeline.fills_as(self, bar: Bar) {
   require @counts(bar)
@@ -21,21 +9,22 @@ pub proof fn Timeline.fills_as(self, bar: Bar) {
 
   spec length = rules.length_of(bar)
   claim every count in 0..=@notes.size {
-    @measures(rules.filled_by(bar, count), total(@notes[..count]))
+    is_counted(rules.filled_by(bar, count), total(@notes[..count]), @whole())
       and (total(@notes[..count]) > @bar.value())
         == length.is_less_than(rules.filled_by(bar, count))
   } by {
-    ticks_add_up(durations_of(bar.notes[..count]), @notes[..count], @ticks_per_whole.value())
-    @ticks_compare(length, rules.filled_by(bar, count), @bar.value(), total(@notes[..count]))
+    counts_add_up(durations_of(bar.notes[..count]), tick_counts(@notes[..count]), @whole())
+    counts_compare(
+      length,
+      rules.filled_by(bar, count),
+      @bar.value(),
+      total(@notes[..count]),
+      @whole(),
+    )
   }
 
-  ticks_add_up(durations_of(bar.notes), @notes, @ticks_per_whole.value())
-  @ticks_compare(length, rules.filled(bar), @bar.value(), total(@notes))
-}
-
-proof fn Timeline.ticks_compare(self, a: Rational, b: Rational, a_ticks: Int, b_ticks: Int) {
-  require @measures(a, a_ticks), @measures(b, b_ticks)
-  claim a.is_less_than(b) == (a_ticks < b_ticks) and b.is_less_than(a) == (b_ticks < a_ticks)
+  counts_add_up(durations_of(bar.notes), tick_counts(@notes), @whole())
+  counts_compare(length, rules.filled(bar), @bar.value(), total(@notes), @whole())
 }
 
 // The ticks between the bar line and the end of the first `count` notes spell the true gap.
@@ -44,14 +33,14 @@ pub proof fn Timeline.spells_gap(self, bar: Bar, count: Int, text: [u8]) {
 
   spec end = rules.filled_by(bar, count)
   spec length = rules.length_of(bar)
-  spec over = rational.of(total(@notes[..count]) - @bar.value(), @ticks_per_whole.value())
-  spec under = rational.of(@bar.value() - total(@notes[..count]), @ticks_per_whole.value())
+  spec over = rational.of(total(@notes[..count]) - @bar.value(), @whole())
+  spec under = rational.of(@bar.value() - total(@notes[..count]), @whole())
   claim if fraction.spells(text, over) { fraction.spells(text, end.minus(length)) }
   claim if fraction.spells(text, under) { fraction.spells(text, length.minus(end)) }
 
   @fills_as(bar)
-  @ticks_combine(end, length, total(@notes[..count]), @bar.value())
-  @ticks_combine(length, end, @bar.value(), total(@notes[..count]))
+  counts_combine(end, length, total(@notes[..count]), @bar.value(), @whole())
+  counts_combine(length, end, @bar.value(), total(@notes[..count]), @whole())
 }
 
 pub proof fn Timeline.neighbors_share_a_beat(self, first: Int, last: Int, at: Int) {
@@ -81,30 +70,24 @@ pub proof fn Timeline.times_agree(self, bar: Bar, notes: Int, beats: Int) {
   claim boundary.is_less_than(time) == (total(@beats[..beats]) < @time_after(notes))
   claim rules.length_of(bar).is_less_than(time) == (@bar.value() < @time_after(notes))
 
-  @fills_as(bar)
-  spec length = rules.length_of(bar)
-  @ticks_combine(length, rules.filled(bar), @bar.value(), total(@notes))
-  ticks_add_up(fraction.values(bar.meter.beats[..beats]), @beats[..beats], @ticks_per_whole.value())
-  @ticks_compare(time, boundary, @time_after(notes), total(@beats[..beats]))
-}
-
-proof fn Timeline.ticks_combine(self, a: Rational, b: Rational, a_ticks: Int, b_ticks: Int) {
-  require @measures(a, a_ticks), @measures(b, b_ticks)
-  claim @measures(a.plus(b), a_ticks + b_ticks) and @measures(a.minus(b), a_ticks - b_ticks)
+  @counts_times(bar, notes, beats)
+  counts_compare(rules.length_of(bar), time, @bar.value(), @time_after(notes), @whole())
+  counts_compare(time, boundary, @time_after(notes), total(@beats[..beats]), @whole())
 }
 
 // The time after so many notes is counted exactly, and so is the time after so many beats.
-pub proof fn Timeline.measures_times(self, bar: Bar, notes: Int, beats: Int) {
+pub proof fn Timeline.counts_times(self, bar: Bar, notes: Int, beats: Int) {
   require @counts(bar), 0 <= notes <= @notes.size, 0 <= beats <= @beats.size
-  claim @measures(rules.time_after(bar, notes), @time_after(notes))
-  claim @measures(rules.boundary(bar, beats), total(@beats[..beats]))
+  claim is_counted(rules.time_after(bar, notes), @time_after(notes), @whole())
+  claim is_counted(rules.boundary(bar, beats), total(@beats[..beats]), @whole())
 
   @fills_as(bar)
-  @ticks_combine(
+  counts_combine(
     rules.length_of(bar).minus(rules.filled(bar)),
     rules.filled_by(bar, notes),
     @bar.value() - total(@notes),
     total(@notes[..notes]),
+    @whole(),
   )
-  ticks_add_up(fraction.values(bar.meter.beats[..beats]), @beats[..beats], @ticks_per_whole.value())
+  counts_add_up(fraction.values(bar.meter.beats[..beats]), tick_counts(@beats[..beats]), @whole())
 }
