@@ -7,7 +7,7 @@ import ./piece { Bar, Note, duration_of }
 import ./rational { Rational }
 import ./rules
 import ./shape { Shape }
-import ./timeline { Timeline, distance, tick_counts, total }
+import ./timeline { Timeline, distance, total }
 
 const max_shapes = 16  // This limit is the owner's, and is for each note.
 
@@ -27,16 +27,22 @@ pub spec fn can_replace(shapes: [Shape], bar: Bar, at: Int) -> Bool {
     and (note.depth > 0 or sit_well(shapes, bar, at))
 }
 
+// The time in the bar at which these shapes are over, if they start where its note does.
+pub spec fn time_after_shapes(shapes: [Shape], bar: Bar, at: Int) -> Rational {
+  require 0 <= at < bar.notes.size
+
+  rules.time_after(bar, at).plus(rational.sum(shape.values(shapes)))
+}
+
 // Says whether each of these shapes sits well, if they start where the bar's note does.
 pub spec fn sit_well(shapes: [Shape], bar: Bar, at: Int) -> Bool {
   require 0 <= at < bar.notes.size
 
-  start = rules.time_after(bar, at)
   every index in 0..shapes.size {
     rules.sits_well(
       bar,
-      start.plus(rational.sum(shape.values(shapes[..index]))),
-      start.plus(rational.sum(shape.values(shapes[..index + 1]))),
+      time_after_shapes(shapes[..index], bar, at),
+      time_after_shapes(shapes[..index + 1], bar, at),
       bar.notes[at].is_rest,
     )
   }
@@ -131,7 +137,7 @@ pub fn of_bar(bar: Bar, timeline: Timeline) -> List<Spelling> {
         if note.depth > 0 {
           add_up_to(shapes, note.written.value())
         } else {
-          grid.replaces(timeline, bar, at, shapes)
+          grid.shapes_agree(timeline, bar, at, shapes)
         }
       }
     }
@@ -172,7 +178,8 @@ pub fn hide_a_beat(spellings: [Spelling], typed: Bar, repeat: Bar) -> Bool {
 
     if note.depth == 0 and spellings[at] is :shapes(shapes) {
       lengths = shapes.map(each_shape => each_shape.length().in_ticks(timeline.ticks_per_whole))
-      proof grid.judges_shapes(timeline, repeat, at, shapes, lengths)
+      proof grid.lengths_agree(shapes, lengths, start.value(), note.is_rest)
+      proof grid.shapes_agree(timeline, repeat, at, shapes)
       if not grid.all_sit_well(lengths, start, note.is_rest) {
         prove not spellings[at].shows_the_beats(repeat, at)
         return true

@@ -55,11 +55,16 @@ spec fn Grid.fills(self, shapes: [Shape], start: Int, end: Int) -> Bool {
     and shape.total(shapes, @halves_per_whole()) == 2 * (end - start)
 }
 
-// Says whether these shapes last from one tick to another, and each of them sits well.
-spec fn Grid.lays_well(self, shapes: [Shape], start: Int, end: Int, is_rest: Bool) -> Bool {
-  @fills(shapes, start, end) and every at in 0..shapes.size {
+// Says whether each of these shapes sits well, if they begin at the tick `start`.
+spec fn Grid.holds_all(self, shapes: [Shape], start: Int, is_rest: Bool) -> Bool {
+  every at in 0..shapes.size {
     @holds(@time_after(shapes, start, at), @time_after(shapes, start, at + 1), is_rest)
   }
+}
+
+// Says whether these shapes last from one tick to another, and each of them sits well.
+spec fn Grid.lays_well(self, shapes: [Shape], start: Int, end: Int, is_rest: Bool) -> Bool {
+  @fills(shapes, start, end) and @holds_all(shapes, start, is_rest)
 }
 
 proof fn Grid.lays_one_shape(self, single: Shape, start: Int, end: Int, is_rest: Bool) {
@@ -161,43 +166,41 @@ proof fn Grid.sitting_agrees(
   prove rules.is_boundary(bar, end) == @has_boundary(to)
 }
 
-proof fn Grid.replaces(self, timeline: Timeline, bar: Bar, at: Int, shapes: [Shape]) {
+// Shapes add up to a note, and sit well in its place, in halves just when they do in plain
+// fractions.
+proof fn Grid.shapes_agree(self, timeline: Timeline, bar: Bar, at: Int, shapes: [Shape]) {
   require @is_of(timeline), timeline.counts(bar), only_tuplets_scale(bar)
-  require 0 <= at < bar.notes.size, bar.notes[at].depth == 0, shapes.size <= 16
-  require @lays_well(
-    shapes,
-    timeline.time_after(at),
-    timeline.time_after(at + 1),
-    bar.notes[at].is_rest,
-  )
-  claim can_replace(shapes, bar, at)
+  require 0 <= at < bar.notes.size, bar.notes[at].depth == 0
+  require shape.are_whole_ticks(shapes, @halves_per_whole())
+
+  spec note = bar.notes[at]
+  spec from = timeline.time_after(at)
+  claim rational.sum(shape.values(shapes)).equals(note.written.value())
+    == @fills(shapes, from, timeline.time_after(at + 1))
+  claim sit_well(shapes, bar, at) == @holds_all(shapes, from, note.is_rest)
 
   spec whole = @halves_per_whole()
   spec start = rules.time_after(bar, at)
-  spec from = timeline.time_after(at)
   timeline.counts_times(bar, at, 0)
   prove is_counted(start, 2 * from, whole)
   counts_add_up(shape.values(shapes), shape.tick_counts(shapes, whole), whole)
   counts_compare(
     rational.sum(shape.values(shapes)),
-    bar.notes[at].written.value(),
+    note.written.value(),
     shape.total(shapes, whole),
     2 * timeline.notes[at].value(),
     whole,
   )
   prove every count in 0..=shapes.size {
-    is_counted(
-      start.plus(rational.sum(shape.values(shapes[..count]))),
-      @time_after(shapes, from, count),
-      whole,
-    )
+    is_counted(time_after_shapes(shapes[..count], bar, at), @time_after(shapes, from, count), whole)
   } by {
-    counts_add_up(shape.values(shapes[..count]), shape.tick_counts(shapes[..count], whole), whole)
+    first = shapes[..count]
+    counts_add_up(shape.values(first), shape.tick_counts(first, whole), whole)
     counts_combine(
       start,
-      rational.sum(shape.values(shapes[..count])),
+      rational.sum(shape.values(first)),
       2 * from,
-      shape.total(shapes[..count], whole),
+      shape.total(first, whole),
       whole,
     )
   }
@@ -205,19 +208,24 @@ proof fn Grid.replaces(self, timeline: Timeline, bar: Bar, at: Int, shapes: [Sha
   prove every index in 0..shapes.size {
     rules.sits_well(
       bar,
-      start.plus(rational.sum(shape.values(shapes[..index]))),
-      start.plus(rational.sum(shape.values(shapes[..index + 1]))),
-      bar.notes[at].is_rest,
+      time_after_shapes(shapes[..index], bar, at),
+      time_after_shapes(shapes[..index + 1], bar, at),
+      note.is_rest,
     )
+      == @holds(
+        @time_after(shapes, from, index),
+        @time_after(shapes, from, index + 1),
+        note.is_rest,
+      )
   } by {
     @sitting_agrees(
       timeline,
       bar,
-      start.plus(rational.sum(shape.values(shapes[..index]))),
-      start.plus(rational.sum(shape.values(shapes[..index + 1]))),
+      time_after_shapes(shapes[..index], bar, at),
+      time_after_shapes(shapes[..index + 1], bar, at),
       @time_after(shapes, from, index),
       @time_after(shapes, from, index + 1),
-      bar.notes[at].is_rest,
+      note.is_rest,
     )
   }
 }
@@ -256,74 +264,21 @@ spec fn Grid.holds_one_of(self, lengths: [Nat], at: Int, start: Int, is_rest: Bo
   @holds(2 * (start + total(lengths[..at])), 2 * (start + total(lengths[..at + 1])), is_rest)
 }
 
-// A note's shapes sit well just when their lengths in ticks do.
-proof fn Grid.judges_shapes(
-  self,
-  timeline: Timeline,
-  bar: Bar,
-  at: Int,
-  shapes: [Shape],
-  lengths: [Nat],
-) {
-  require @is_of(timeline), timeline.counts(bar), only_tuplets_scale(bar)
-  require 0 <= at < bar.notes.size, bar.notes[at].depth == 0, lengths.size == shapes.size
-  require rational.sum(shape.values(shapes)).equals(bar.notes[at].written.value())
-  require every index, length in lengths {
-    is_counted(shapes[index].value(), length.value(), timeline.whole())
+// Shapes sit well just when their lengths in whole ticks do.
+proof fn Grid.lengths_agree(self, shapes: [Shape], lengths: [Nat], start: Int, is_rest: Bool) {
+  require lengths.size == shapes.size
+  require every at, length in lengths {
+    is_counted(shapes[at].value(), length.value(), @ticks_per_whole.value())
   }
 
-  spec from = timeline.time_after(at)
-  spec is_rest = bar.notes[at].is_rest
-  claim total(lengths) == timeline.notes[at].value()
+  claim @fills(shapes, start, start + total(lengths))
   claim every length in lengths { length.value() > 0 }
-  claim sit_well(shapes, bar, at)
-    == every index in 0..lengths.size { @holds_one_of(lengths, index, from, is_rest) }
+  claim @holds_all(shapes, start, is_rest)
+    == every at in 0..lengths.size { @holds_one_of(lengths, at, start, is_rest) }
 
-  spec whole = @ticks_per_whole.value()
-  spec start = rules.time_after(bar, at)
-  timeline.counts_times(bar, at, 0)
-  counts_add_up(shape.values(shapes), tick_counts(lengths), whole)
-  counts_compare(
-    rational.sum(shape.values(shapes)),
-    bar.notes[at].written.value(),
-    total(lengths),
-    timeline.notes[at].value(),
-    whole,
-  )
+  prove every at, length in lengths { shapes[at].ticks(@halves_per_whole()) == 2 * length.value() }
   prove every count in 0..=shapes.size {
-    is_counted(
-      start.plus(rational.sum(shape.values(shapes[..count]))),
-      2 * (from + total(lengths[..count])),
-      @halves_per_whole(),
-    )
-  } by {
-    counts_add_up(shape.values(shapes[..count]), tick_counts(lengths[..count]), whole)
-    counts_combine(
-      start,
-      rational.sum(shape.values(shapes[..count])),
-      from,
-      total(lengths[..count]),
-      whole,
-    )
-  }
-
-  prove every index in 0..shapes.size {
-    rules.sits_well(
-      bar,
-      start.plus(rational.sum(shape.values(shapes[..index]))),
-      start.plus(rational.sum(shape.values(shapes[..index + 1]))),
-      is_rest,
-    ) == @holds_one_of(lengths, index, from, is_rest)
-  } by {
-    @sitting_agrees(
-      timeline,
-      bar,
-      start.plus(rational.sum(shape.values(shapes[..index]))),
-      start.plus(rational.sum(shape.values(shapes[..index + 1]))),
-      2 * (from + total(lengths[..index])),
-      2 * (from + total(lengths[..index + 1])),
-      is_rest,
-    )
+    @time_after(shapes, start, count) == 2 * (start + total(lengths[..count]))
   }
 }
 
