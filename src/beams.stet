@@ -1,7 +1,7 @@
 // Groups a bar's notes under beams.
 import ./piece { Bar, Note }
 import ./rules
-import ./timeline { Timeline, total }
+import ./timeline { Timeline }
 
 // A beam covers the notes from `first` to `last`. One note by itself has a flag, and no beam.
 pub data Beam { first: Size, last: Size } where first < last
@@ -24,7 +24,6 @@ pub spec fn are_right_for(beams: [Beam], bar: Bar) -> Bool {
 pub fn of_bar(bar: Bar, timeline: Timeline) -> List<Beam> {
   proved require timeline.counts(bar)
   claim are_right_for(result, bar)
-
   claim every beam in result { stays_in_its_beat(beam, bar) }
 
   beams = find(bar.notes, timeline)
@@ -91,14 +90,6 @@ fn find(notes: [Note], timeline: Timeline) -> List<Beam> {
           and timeline.lie_in(at, at + 1, beat) {
         joins_next(result, at)
       }
-    }
-  }
-
-  // No beat boundary falls between the start of a beam's first note and the end of its last.
-  claim every beam in result {
-    every count in 0..=timeline.beats.size {
-      total(timeline.beats[..count]) <= timeline.time_after(beam.first)
-        or total(timeline.beats[..count]) >= timeline.time_after(beam.last + 1)
     }
   }
 

@@ -18,10 +18,9 @@ pub spec fn is_right(source: Source) -> Bool {
 }
 
 pub fn check(source: Source) -> Report {
-  // There's no problem just when the piece can be parsed and all of its bars pass.
+  claim result.problems.is_empty() == is_right(source)
+
   spec parsed = parser.parse(source.tokens())
-  claim result.problems.is_empty()
-    == (parsed succeeds and every bar in parsed { rules.passes(bar) })
   claim if parsed succeeds {
     are_reported(result.problems, parsed)
       and lists(result.listing, parsed, ties.sounds_by_bar(parsed))
@@ -77,7 +76,6 @@ fn sound_line(bar: Bar, sound: Sound) -> Text {
 }
 
 pub fn fill_problem(bar: Bar, timeline: Timeline) -> Problem? {
-  require bar.notes.size == timeline.notes.size
   proved require timeline.counts(bar)
   claim (result is none) == rules.passes(bar)
   claim if result is some(problem) { explains(problem, bar) }

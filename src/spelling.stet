@@ -111,8 +111,7 @@ pub spec fn only_tuplets_scale(bar: Bar) -> Bool {
 // Returns a spelling for each note and rest.
 pub fn of_bar(bar: Bar, timeline: Timeline) -> List<Spelling> {
   proved require timeline.counts(bar), only_tuplets_scale(bar), not rules.is_overfull(bar)
-  claim result.size == bar.notes.size
-  claim every at, spelling in result { spelling.suits(bar, at) }
+  claim all_suit(result, bar)
 
   proof timeline.fills_as(bar)
   if bar.notes.size == 1 and bar.notes[0].is_rest and timeline.fill() is :full {

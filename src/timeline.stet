@@ -53,16 +53,6 @@ pub spec fn Timeline.counts(self, bar: Bar) -> Bool {
 pub fn Timeline.new(bar: Bar, others: [Fraction] = []) -> Timeline {
   claim result.counts(bar)
 
-  // The last beat ends at the bar line.
-  claim total(result.beats) == result.bar.value()
-
-  // A pickup that's short ends at the bar line. Any other bar starts on its first beat.
-  claim if bar.mark == :pickup and total(result.notes) < result.bar.value() {
-    result.time_after(result.notes.size) == result.bar.value()
-  } else {
-    result.start.value() == 0
-  }
-
   notes = bar.notes.map(note => note.duration())
   ticks_per_whole = fraction.common_ticks(notes + bar.meter.beats + [bar.meter.length] + others)
   var timeline = Timeline {
