@@ -126,7 +126,7 @@ fn Fraction.in_lowest_terms(self) -> Fraction {
 }
 
 // Says whether this text is a fraction in decimal digits that has exactly this value.
-pub spec fn spells(text: [u8], value: Rational) -> Bool {
+pub spec fn shows(text: [u8], value: Rational) -> Bool {
   any shown: Fraction {
     text == decimal(shown.numerator.value()) + "/" + decimal(shown.denominator.value())
       and shown.value().equals(value)
@@ -135,7 +135,7 @@ pub spec fn spells(text: [u8], value: Rational) -> Bool {
 
 pub Fraction is Shown {
   fn text(self) -> Text {
-    claim spells(result, @value())
+    claim shows(result, @value())
 
     lowest = @in_lowest_terms()
     "{lowest.numerator}/{lowest.denominator}"

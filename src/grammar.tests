@@ -5,9 +5,9 @@ import ./parser
 import ./report
 import ./source { Source }
 
-table Word | spelling: Str | quarters: Int = 0 {
-  quarter  | "1/4"         | 1
-  half     | "1/2"         | 2
+table Word | written: Str | quarters: Int = 0 {
+  quarter  | "1/4"        | 1
+  half     | "1/2"        | 2
   rest     | "r1/4"
   tie      | "~"
   line     | "|"
@@ -71,7 +71,7 @@ fn Grammar.meter(edit self) -> Text {
   if beats.sum(beat => beat.quarters) != length.quarters { fail Refused {} }
   @is_in_meter = false
   @skip_newlines()
-  "{length.spelling} = {beats.map(beat => Text(beat.spelling)).join(" + ")}"
+  "{length.written} = {beats.map(beat => Text(beat.written)).join(" + ")}"
 }
 
 // Reads one or more notes, rests and tuplets.
@@ -103,7 +103,7 @@ fn Grammar.piece(edit self) -> List<Text> {
       if @is_tied and @words[places[0]] == :rest { fail Refused {} }
       bars.push("{meter}  {places}")
     } else if not @accept(:line) {
-      mark = if @accept(:pickup) or @accept(:partial) { word.spelling } else { "" }
+      mark = if @accept(:pickup) or @accept(:partial) { word.written } else { "" }
       places.clear()
       @items(edit places)
       bars.push("{meter} {mark} {places}")
@@ -125,8 +125,8 @@ fn compare(words: [Word]) {
   var text = "", width = 0
   for at, word in words {
     indent = at * word_width - width
-    text.add(" ".repeat(indent) + word.spelling)
-    width = if word == :newline { 0 } else { width + indent + word.spelling.size }
+    text.add(" ".repeat(indent) + word.written)
+    width = if word == :newline { 0 } else { width + indent + word.written.size }
   }
 
   source = Source(text)
@@ -146,8 +146,8 @@ fn compare(words: [Word]) {
 }
 
 fn words_of(text: Str) -> List<Word> {
-  text.split(' ').filter(part => not part.is_empty()).map(spelling => {
-    Word.all.first_where(word => word.spelling == spelling) else panic("that isn't a word")
+  text.split(' ').filter(part => not part.is_empty()).map(typed => {
+    Word.all.first_where(word => word.written == typed) else panic("that isn't a word")
   })
 }
 

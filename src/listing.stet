@@ -58,7 +58,7 @@ pub fn with_beams(bar: Bar, found: [Beam]) -> Text {
     }
 
     // The brackets go inside the tuplets that hold the whole beam, and outside the others.
-    around = tuplets_around(bar.notes, beam)
+    around = depth_of_beam(bar.notes, beam)
     first = bar.notes[beam.first]
     last = bar.notes[beam.last]
     already_open = first.depth - first.opens.size
@@ -71,7 +71,7 @@ pub fn with_beams(bar: Bar, found: [Beam]) -> Text {
     invariant words.size == at and every done, word in words { shows_note_of(word, bar, done) }
 
     proof beams_begin_and_end(found, at)
-    words.push(spell(note, begins[at], ends[at]))
+    words.push(write_note(note, begins[at], ends[at]))
   }
 
   words.join(" ")
@@ -86,16 +86,16 @@ proof fn beams_begin_and_end(found: [Beam], at: Int) {
 }
 
 // Writes a note. `begins` and `ends` say how many of its tuplet marks come before each bracket.
-fn spell(note: Note, begins: Size?, ends: Size?) -> Text {
+fn write_note(note: Note, begins: Size?, ends: Size?) -> Text {
   require (ends else 0) <= note.closes
   claim shows_note(result, note, begins is not none, ends is not none)
 
   outside = begins else 0
   inside = ends else 0
   var word = ""
-  open_tuplets(edit word, note.opens[..outside])
+  write_ratios(edit word, note.opens[..outside])
   if begins is not none { word.add("[") }
-  open_tuplets(edit word, note.opens[outside..])
+  write_ratios(edit word, note.opens[outside..])
   word.add(note.token.text)
   if note.is_tied { word.add("~") }
   word.add(")".repeat(inside))
@@ -104,13 +104,13 @@ fn spell(note: Note, begins: Size?, ends: Size?) -> Text {
   word
 }
 
-fn open_tuplets(edit word: Text, ratios: [Text]) {
+fn write_ratios(edit word: Text, ratios: [Text]) {
   claim word == old word + opening(ratios)
 
   for ratio in ratios { word.add("{ratio}(") }
 }
 
 // Counts the tuplets that stay open from the beam's first note to its last.
-fn tuplets_around(notes: [Note], beam: Beam) -> Int {
+fn depth_of_beam(notes: [Note], beam: Beam) -> Int {
   notes[beam.first..beam.last].map(note => note.depth - note.closes).min() else never
 }

@@ -172,7 +172,7 @@ fn in_ticks(beats: [Eighths]) -> List<Int> { beats.map(eighths => eighths * whol
 
 // `first` and `last` are the ends of the note's beam, and both are `at` if it has none. The
 // brackets go inside the tuplets that hold the whole beam, and outside the others.
-fn ModelBar.spelling(self, at: Int, first: Int, last: Int) -> Text {
+fn ModelBar.word(self, at: Int, first: Int, last: Int) -> Text {
   var word = @notes[at].text + if @notes[at].is_tied { "~" } else { "" }
   for holds_beam in [false, true] {
     for index in reverse 0..@tuplets.size {
@@ -189,9 +189,7 @@ fn ModelBar.spelling(self, at: Int, first: Int, last: Int) -> Text {
   word
 }
 
-fn ModelBar.unbeamed(self) -> List<Text> {
-  List.filled_by(@notes.size, at => @spelling(at, at, at))
-}
+fn ModelBar.unbeamed(self) -> List<Text> { List.filled_by(@notes.size, at => @word(at, at, at)) }
 
 fn ModelBar.name(self) -> Text { "{@beats.sum() * 8 / whole}/8" }
 
@@ -236,7 +234,7 @@ fn ModelBar.beamed(self) -> Text {
     var first = at, last = at
     while @is_beamed_to_next(first - 1) { first -= 1 }
     while @is_beamed_to_next(last) { last += 1 }
-    words.push(@spelling(at, first, last))
+    words.push(@word(at, first, last))
   }
 
   "{@heading()}: {words.join(" ")}"

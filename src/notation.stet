@@ -18,8 +18,8 @@ pub spec fn is_written_at(note: Note, tokens: [Token], at: Int) -> Bool {
     and note.is_rest == tokens[at].text.starts_with("r")
     and note.written.value() == length_of(tokens[at].text[if note.is_rest { 1 } else { 0 }..])
     and note.is_tied == is_tie_next(tokens, at + 1)
-    and note.depth == tuplets_around(tokens, at).size
-    and note.scale.value() == rational.product(tuplets_around(tokens, at))
+    and note.depth == scales_at(tokens, at).size
+    and note.scale.value() == rational.product(scales_at(tokens, at))
 }
 
 pub spec fn is_written_in(note: Note, tokens: [Token]) -> Bool {
@@ -69,10 +69,10 @@ pub spec fn length_of(text: [u8]) -> Rational {
 
 // The scale of each tuplet that's been opened before this position and not closed, from the
 // outermost. A tuplet's ratio comes just before its "(".
-pub spec fn tuplets_around(tokens: [Token], at: Int) -> [Rational] {
+pub spec fn scales_at(tokens: [Token], at: Int) -> [Rational] {
   if at < 2 or at > tokens.size { return [] }
 
-  around = tuplets_around(tokens, at - 1)
+  around = scales_at(tokens, at - 1)
   if tokens[at - 1].text == "(" { return around + [scale_of(tokens[at - 2].text)] }
   if tokens[at - 1].text == ")" and around.size > 0 { return around[..around.size - 1] }
   around
@@ -94,17 +94,17 @@ pub proof fn a_tuplet_scales_just_its_contents(tokens: [Token], open: Int, at: I
   require 0 < open < at <= tokens.size, tokens[open].text == "("
   require every inside in open + 1..at { nesting(tokens[open..inside]) > 0 }
 
-  spec outer = tuplets_around(tokens, open)
+  spec outer = scales_at(tokens, open)
   spec depth = nesting(tokens[open..at])
-  claim tuplets_around(tokens, at).size == outer.size + depth
+  claim scales_at(tokens, at).size == outer.size + depth
 
   // All that's inside has its scale, however deeply it's nested, and those of the outer tuplets.
   claim if depth > 0 {
-    (outer + [scale_of(tokens[open - 1].text)]).is_prefix_of(tuplets_around(tokens, at))
+    (outer + [scale_of(tokens[open - 1].text)]).is_prefix_of(scales_at(tokens, at))
   }
 
   // What comes after it is scaled as if it had never been there.
-  claim if depth == 0 { tuplets_around(tokens, at) == outer }
+  claim if depth == 0 { scales_at(tokens, at) == outer }
 
   if at > open + 1 { a_tuplet_scales_just_its_contents(tokens, open, at - 1) }
 }

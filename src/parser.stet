@@ -2,7 +2,7 @@
 import big { Nat }
 import system
 import ./fraction { Fraction }
-import ./notation { is_read_from, is_written_in, none_is_lost, tuplets_around }
+import ./notation { is_read_from, is_written_in, none_is_lost, scales_at }
 import ./piece { Bar, Mark, Meter, Note, ends_with_tie, no_rest_is_tied, notes_of }
 import ./rational
 import ./rules
@@ -20,7 +20,7 @@ type Tuplet { token: Token, scale: Fraction }
 
 // Says whether `tuplets` has just those that the tokens so far have left open.
 spec fn Parser.tracks_tuplets(self) -> Bool {
-  around = tuplets_around(@tokens, @position)
+  around = scales_at(@tokens, @position)
   @position <= @tokens.size
     and @tuplets.size == around.size
     and every at, tuplet in @tuplets { tuplet.scale.value() == rational.product(around[..=at]) }
@@ -189,7 +189,7 @@ fn Parser.notes(edit self) -> List<Note> {
   claim if succeeds { (@tie is not none) == ends_with_tie(result) }
 
   // No tuplet reaches into the next bar.
-  claim if succeeds { tuplets_around(@tokens, @position).size == 0 }
+  claim if succeeds { scales_at(@tokens, @position).size == 0 }
 
   var notes = List<Note>()
   while notes.is_empty() or not @is_at_end_of_bar() {

@@ -86,7 +86,7 @@ pub fn fill_problem(bar: Bar, timeline: Timeline) -> Problem? {
     :short(_) if bar.mark is not none => none
     :short(missing) => {
       amount = timeline.as_fraction(missing).text()
-      proof timeline.spells_gap(bar, bar.notes.size, amount)
+      proof timeline.shows_gap(bar, bar.notes.size, amount)
       Problem {
         at: bar.notes[bar.notes.size - 1].token,
         message: "bar {bar.number} is {amount} short of {bar.meter.name}",
@@ -94,7 +94,7 @@ pub fn fill_problem(bar: Bar, timeline: Timeline) -> Problem? {
     }
     :overfull(index, excess) => {
       amount = timeline.as_fraction(excess).text()
-      proof timeline.spells_gap(bar, index + 1, amount)
+      proof timeline.shows_gap(bar, index + 1, amount)
       note = bar.notes[index]
       kind = if note.is_rest { "rest" } else { "note" }
       later = bar.notes.size - index - 1

@@ -1,5 +1,6 @@
-// What a report has to say about some bars, byte for byte. This is only for claims, and spells out
-// each phrase again so that a slip in report.stet can't change both.
+// What the listing has to say, byte for byte, and the messages about a bar's fill and its
+// respelling. This is only for claims. It has each phrase again, so that a slip in report.stet or
+// respelling.stet can't change both.
 import ./fraction
 import ./listing
 import ./piece { Bar }
@@ -42,7 +43,7 @@ pub spec fn is_title(title: [u8], bar: Bar) -> Bool {
 pub spec fn shows_sound(line: [u8], bar: Bar, sound: Sound) -> Bool {
   ending = if sound.last_bar == bar.number { "" } else { ", ending in bar {sound.last_bar}" }
   any amount: Text {
-    fraction.spells(amount, sound.length.value())
+    fraction.shows(amount, sound.length.value())
       and line == "  tie: " + sound.notes.join("~") + " is one sound of " + amount + ending + "\n"
   }
 }
@@ -62,7 +63,7 @@ pub spec fn explains(problem: Problem, bar: Bar) -> Bool {
 
 spec fn says_what_is_missing(problem: Problem, bar: Bar) -> Bool {
   problem.at == bar.notes[bar.notes.size - 1].token and any amount: Text {
-    fraction.spells(amount, rules.length_of(bar).minus(rules.filled(bar)))
+    fraction.shows(amount, rules.length_of(bar).minus(rules.filled(bar)))
       and problem.message == "bar {bar.number} is {amount} short of {bar.meter.name}"
   }
 }
@@ -78,7 +79,7 @@ spec fn says_excess(problem: Problem, bar: Bar, at: Int) -> Bool {
   }
 
   problem.at == bar.notes[at].token and any amount: Text {
-    fraction.spells(amount, rules.filled_by(bar, at + 1).minus(rules.length_of(bar)))
+    fraction.shows(amount, rules.filled_by(bar, at + 1).minus(rules.length_of(bar)))
       and problem.message
         == "bar {bar.number} is overfull: this {kind} exceeds {bar.meter.name} by {amount}{more}"
   }

@@ -89,12 +89,12 @@ expect_count 1 out 'bar 1 (overfull): 1/4 1/4.'
 expect_count 1 err '<stdin>:2:13: bar 1 is overfull: this note exceeds 2/4 by 1/8'
 
 # A name is kept byte for byte, even if it's in Latin-1 or has a right-to-left mark or a tab.
-for spelling in 'Faur\351' 'Viola\342\200\217' 'Viola\tII'; do
-  name=$(printf "$spelling")
+for escaped in 'Faur\351' 'Viola\342\200\217' 'Viola\tII'; do
+  name=$(printf "$escaped")
   piece 1 '1/4 1/4. |' > "$name"
   expect_exit 1 "$name"
   [ "$(head -n 1 err)" = "$name:2:5: bar 1 is overfull: this note exceeds 2/4 by 1/8" ] ||
-    { printf 'the message changed the name %s\n' "$spelling"; exit 1; }
+    { printf 'the message changed the name %s\n' "$escaped"; exit 1; }
 done
 
 # A reader that leaves early ends the program as it would any other, and never with 0.

@@ -27,16 +27,17 @@ pub proof fn Timeline.fills_as(self, bar: Bar) {
   counts_compare(length, rules.filled(bar), @bar.value(), total(@notes), @whole())
 }
 
-// The ticks between the bar line and the end of the first `count` notes spell the true gap.
-pub proof fn Timeline.spells_gap(self, bar: Bar, count: Int, text: [u8]) {
+// Text that shows the ticks between the bar line and the end of the first `count` notes shows the
+// true gap.
+pub proof fn Timeline.shows_gap(self, bar: Bar, count: Int, text: [u8]) {
   require @counts(bar), 0 <= count <= @notes.size
 
   spec end = rules.filled_by(bar, count)
   spec length = rules.length_of(bar)
   spec over = rational.of(total(@notes[..count]) - @bar.value(), @whole())
   spec under = rational.of(@bar.value() - total(@notes[..count]), @whole())
-  claim if fraction.spells(text, over) { fraction.spells(text, end.minus(length)) }
-  claim if fraction.spells(text, under) { fraction.spells(text, length.minus(end)) }
+  claim if fraction.shows(text, over) { fraction.shows(text, end.minus(length)) }
+  claim if fraction.shows(text, under) { fraction.shows(text, length.minus(end)) }
 
   @fills_as(bar)
   counts_combine(end, length, total(@notes[..count]), @bar.value(), @whole())
