@@ -22,7 +22,10 @@ table Ratio  | notes: Int | time: Int {
 
 type Dots = Int where 0 <= it <= 2
 type Eighths = Int where 1 <= it <= 4
+
+// `also_plain` means the same as `plain`. It's there so that plain notes are drawn more often.
 type Kind = plain | also_plain | tied | rest
+
 type Start = unmarked | pickup | partial
 
 // A note may open tuplets, and may close the innermost ones.

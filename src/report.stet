@@ -7,7 +7,7 @@ import ./rules
 import ./source { Problem, Source }
 import ./ties { Sound }
 import ./timeline { Timeline }
-import ./wording { Entry, Listing, are_reported, explains, is_title, lists, shows_sound }
+import ./wording { Entry, are_reported, explains, is_title, lists, shows_sound }
 
 // `listing` has a line for each bar and each tied sound. It's empty if the piece can't be parsed.
 pub data Report { listing: Text = "", problems: List<Problem> = [] }

@@ -29,13 +29,13 @@ pub fn respell(source: Source) -> Respelled {
   spec parsed = parser.parse(source.tokens())
   claim if parsed fails problem { result.problems == [problem] and result.piece.size == 0 }
   claim if parsed succeeds {
-    any made: AllChanges {
-      made.by_bar.size == parsed.size
-        and are_right(made.by_bar, parsed)
-        and (if result.problems.is_empty() { no_beat_is_hidden(made.by_bar, parsed) })
-        and result.problems == made.by_bar.flat_map(changes => changes.problems)
+    any made: [Changes] {
+      made.size == parsed.size
+        and are_right(made, parsed)
+        and (if result.problems.is_empty() { no_beat_is_hidden(made, parsed) })
+        and result.problems == made.flat_map(changes => changes.problems)
         and any all: List<Replacement> {
-          all == made.by_bar.flat_map(changes => changes.replacements)
+          all == made.flat_map(changes => changes.replacements)
             and result.piece == source.replace_tokens(all)
         }
     }
@@ -135,8 +135,6 @@ fn words(note: Note, shapes: [Shape]) -> Text {
 }
 
 // The rest of this file defines the terms of the claims above.
-
-spec data AllChanges { by_bar: [Changes] }
 
 // Says whether these are the changes for the piece's first bars.
 spec fn are_right(by_bar: [Changes], bars: [Bar]) -> Bool {

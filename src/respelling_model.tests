@@ -26,7 +26,8 @@ table Length    | ticks: Int {
 type Kind = plain | tied | rest
 type Start = unmarked | pickup | partial
 
-// A bar with room left may get a last note that fills it, or one that overfills it.
+// A bar with room left may get a last note that fills it, or one that overfills it. `also_full`
+// means the same as `full`. It's there so that more of the drawn bars pass, and so are respelled.
 type Ending = full | also_full | as_drawn | overfull
 
 data DrawnNote { length: Length, kind: Kind, is_triplet: Bool }

@@ -28,8 +28,6 @@ pub spec fn passes(bar: Bar) -> Bool {
 // Says whether these are a partial bar and a pickup that fill exactly one bar between them, in
 // meters that are equally long.
 pub spec fn are_one_split_bar(first: Bar, second: Bar) -> Bool {
-  opaque
-
   first.mark == :partial
     and second.mark == :pickup
     and length_of(first).equals(length_of(second))
@@ -39,8 +37,6 @@ pub spec fn are_one_split_bar(first: Bar, second: Bar) -> Bool {
 // The first bar is 0 if it's a pickup, and otherwise 1. The halves of a split bar share a number,
 // and every other bar takes the next.
 pub spec fn has_right_number(bar: Bar, previous: Bar?) -> Bool {
-  opaque
-
   before = previous else return bar.number == if bar.mark == :pickup { 0 } else { 1 }
   bar.number - before.number == if are_one_split_bar(before, bar) { 0 } else { 1 }
 }

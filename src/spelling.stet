@@ -83,8 +83,6 @@ pub spec fn all_suit(spellings: [Spelling], bar: Bar) -> Bool {
 // Says whether what's printed for a note sits well where this bar plays it. One that's in a tuplet,
 // or can't be respelled, doesn't count.
 pub spec fn Spelling.shows_the_beats(self, bar: Bar, at: Int) -> Bool {
-  opaque
-
   require 0 <= at < bar.notes.size
 
   if bar.notes[at].depth > 0 { return true }

@@ -11,13 +11,11 @@ import ./ties { Sound }
 // What's listed for one bar.
 pub spec data Entry { title: [u8], notes: [u8], tie_lines: [Text] }
 
-pub spec data Listing { entries: [Entry] }
-
 pub spec fn lists(text: [u8], bars: [Bar], sounds: [List<Sound>]) -> Bool {
-  any listed: Listing {
-    text == listed.entries.flat_map(entry => entry.text())
-      and listed.entries.size == bars.size == sounds.size
-      and every at, entry in listed.entries { entry.shows(bars[at], sounds[at]) }
+  any entries: [Entry] {
+    text == entries.flat_map(entry => entry.text())
+      and entries.size == bars.size == sounds.size
+      and every at, entry in entries { entry.shows(bars[at], sounds[at]) }
   }
 }
 
