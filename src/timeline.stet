@@ -4,7 +4,7 @@ part proofs/timeline
 import big { Nat }
 import ./fraction { Fraction, counts_add_up, counts_combine, counts_compare, is_counted }
 import ./piece { Bar, duration_of, durations_of }
-import ./rational { Rational }
+import ./rational
 import ./rules
 
 pub data Timeline {
@@ -65,10 +65,12 @@ pub fn Timeline.new(bar: Bar, others: [Fraction] = []) -> Timeline {
 
   spec beats = fraction.values(bar.meter.beats)
   proof counts_add_up(beats, tick_counts(timeline.beats), timeline.whole())
-  proof rational.equals_compare_alike(
+  proof counts_compare(
     rational.sum(beats),
     bar.meter.length.value(),
-    rational.of(total(timeline.beats), timeline.whole()),
+    total(timeline.beats),
+    timeline.bar.value(),
+    timeline.whole(),
   )
 
   if bar.mark == :pickup and timeline.fill() is :short(missing) { timeline.start = missing }
