@@ -1,10 +1,7 @@
 // These tests run the real main on a simulated machine.
 import shlex
 import server/scenarios { CommandResult, run_command, write_file }
-
-const two_four = "time 2/4 = 1/4 + 1/4\n"
-const three_four = "time 3/4 = 1/4 + 1/4 + 1/4\n"
-const six_eight = "time 6/8 = 3/8 + 3/8\n"
+import ./helpers { six_eight, three_four, two_four }
 
 fn with_tool(scene: fn()) {
   scenarios.run(main, autostart: false, files: [("long", two_four + "1/4 1/2")], scene)

@@ -1,6 +1,5 @@
+import ./helpers { two_four, with_place }
 import ./source { Source }
-
-const two_four = "time 2/4 = 1/4 + 1/4\n"
 
 fn bars_of(text: Str) -> List<Bar> { parse(Source(text).tokens()) }
 
@@ -12,10 +11,7 @@ fn lengths(music: Str) -> Text {
 }
 
 fn mistake(text: Str) -> Text {
-  _ = bars_of(text) catch problem {
-    return "{problem.at.line}:{problem.at.column}: {problem.message}"
-  }
-
+  _ = bars_of(text) catch problem { return with_place(problem) }
   "no mistake"
 }
 

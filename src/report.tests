@@ -1,15 +1,11 @@
 import big { Nat }
-
-const two_four = "time 2/4 = 1/4 + 1/4\n"
-const three_four = "time 3/4 = 1/4 + 1/4 + 1/4\n"
+import ./helpers { three_four, two_four, with_place }
 
 // Returns the listing and then the problems, with a semicolon between lines.
 fn checked(text: Str) -> Text {
   report = check(Source(text))
   var lines = report.listing.lines().map(line => Text(line))
-  for problem in report.problems {
-    lines.push("{problem.at.line}:{problem.at.column}: {problem.message}")
-  }
+  for problem in report.problems { lines.push(with_place(problem)) }
 
   lines.join("; ")
 }

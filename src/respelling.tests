@@ -1,10 +1,10 @@
-const two_four = "time 2/4 = 1/4 + 1/4\n"
+import ./helpers { two_four, with_place }
 
 // Returns what's printed after the meter, and then the problems, with a semicolon before each.
 fn respelled(music: Str) -> Text {
   result = respell(Source(two_four + music))
   output = result.piece.utf8() else panic("the piece was UTF-8")
-  problems = result.problems.map(found => "; {found.at.line}:{found.at.column}: {found.message}")
+  problems = result.problems.map(problem => "; {with_place(problem)}")
   output.trim_prefix(two_four) + problems.join("")
 }
 

@@ -1,8 +1,9 @@
+import ./helpers { two_four }
 import ./parser
 import ./source { Source }
 
 fn fill_of(music: Str) -> Text {
-  timeline = Timeline(parser.parse(Source("time 2/4 = 1/4 + 1/4 {music}").tokens())[0])
+  timeline = Timeline(parser.parse(Source(two_four + music).tokens())[0])
   match timeline.fill() {
     :full => "full"
     :short(missing) => "short by {timeline.as_fraction(missing)}"
