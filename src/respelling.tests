@@ -53,6 +53,13 @@ test "a repeat that's filled wrongly is reported, and only a typed bar that pass
       + "; 2:1: bar 1 is 1/4 short of 2/4; 2:1: bar 2 is 1/4 short of 2/4"
 }
 
+test "on a second run, an overfull repeat is reported at one of its bar's new notes" {
+  repeat = "|\ntime 3/16 = 3/16 %"
+  overfull = "1/8 1/8~ 1/4 {repeat}; 2:5: bar 2 is overfull: this note exceeds 3/16"
+  expect respelled("1/8 3/8 {repeat}") == "{overfull} by 5/16"
+  expect respelled("1/8 1/8~ 1/4 {repeat}") == "{overfull} by 1/16, with 1 more to come"
+}
+
 // Returns just the problems.
 fn reported(music: Str) -> Text { respelled(music).cut_text("; ").1 else "" }
 

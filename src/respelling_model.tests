@@ -2,7 +2,7 @@
 // the output back to see that no harm was done. The model counts time in ticks of one fixed size.
 import ./fraction { Fraction }
 import ./parser
-import ./respelling { Respelled }
+import ./respelling { Respelled, respell }
 import ./source { Source }
 
 // Every length that's generated below is a whole number of these, and so is every shape in it.
@@ -32,6 +32,11 @@ type Ending = full | also_full | as_drawn | overfull
 
 data DrawnNote { length: Length, kind: Kind, is_triplet: Bool }
 
+// A "%" keeps the beats of the bar before it, or changes them. If it's regrouped, its notes fill
+// the new meter.
+type Repeat = in_same_time | in_new_time(first: Length, second: Length) | regrouped(Beats)
+type Beats = List<Length> where it.size <= 12
+
 // Notes that don't fit are left out, and `last` gives the kind of any that the ending adds.
 data DrawnBar {
   beats: List<Length>,
@@ -39,9 +44,12 @@ data DrawnBar {
   notes: List<DrawnNote>,
   ending: Ending,
   last: Kind,
-} where 1 <= beats.size <= 12 and notes.size <= 12
+  repeats: List<Repeat>,
+} where 1 <= beats.size <= 12 and notes.size <= 12 and repeats.size <= 3
 
-type DrawnBars = List<DrawnBar> where it.size <= 8
+type DrawnBars = List<DrawnBar> where 1 <= it.size <= 9
+
+fn DrawnBar.unrepeated(self) -> DrawnBar { DrawnBar { ..self, repeats: [] } }
 
 data ModelNote { ticks: Int, kind: Kind, is_triplet: Bool = false }
 data ModelBar { beats: List<Int>, start: Start, notes: List<ModelNote> }
@@ -205,17 +213,6 @@ fn ModelPiece.add(edit self, bar: ModelBar) {
   @output.add("|\n")
 }
 
-fn model_piece(drawn: [DrawnBar]) -> ModelPiece {
-  var piece = ModelPiece {}
-  for bar in drawn { piece.add(model_bar(bar)) }
-  piece
-}
-
-// A "%" keeps the beats of the bar before it, or changes them. If it's regrouped, its notes fill
-// the new meter.
-type Repeat = in_same_time | in_new_time(first: Length, second: Length) | regrouped(Beats)
-type Beats = List<Length> where it.size <= 12
-
 // Returns those of the beats that fit in so many ticks, and then one for what's left.
 fn beats_to_fill(ticks: Int, drawn: [Length]) -> List<Int> {
   var beats = List<Int>()
@@ -225,10 +222,6 @@ fn beats_to_fill(ticks: Int, drawn: [Length]) -> List<Int> {
 
   beats + [ticks - beats.sum()]
 }
-
-data RepeatedBar { typed: DrawnBar, repeats: List<Repeat> } where repeats.size <= 3
-
-type RepeatedBars = List<RepeatedBar> where 1 <= it.size <= 6
 
 // Says whether a shape that's printed for the typed bar sits badly in this repeat of it.
 fn ModelBar.hides_a_beat(self, typed: ModelBar) -> Bool {
@@ -249,13 +242,13 @@ fn ModelBar.hides_a_beat(self, typed: ModelBar) -> Bool {
 }
 
 // A "%" is printed as it is, and is only reported if it's filled wrongly or hides a beat.
-fn model_piece_with_repeats(drawn: [RepeatedBar]) -> ModelPiece {
+fn model_piece(drawn: [DrawnBar]) -> ModelPiece {
   var piece = ModelPiece {}
-  for group in drawn {
-    typed = model_bar(group.typed)
+  for drawn_bar in drawn {
+    typed = model_bar(drawn_bar)
     piece.add(typed)
     var bar = ModelBar { ..typed, start: :unmarked }
-    for repeat in group.repeats {
+    for repeat in drawn_bar.repeats {
       match repeat {
         :in_same_time => {}
         :in_new_time(first, second) => bar.beats = [first.ticks, second.ticks]
@@ -275,10 +268,13 @@ fn model_piece_with_repeats(drawn: [RepeatedBar]) -> ModelPiece {
   piece
 }
 
-fn respelled(bytes: [u8]) -> Respelled { respelling.respell(Source(bytes)) }
+// Returns the piece with its repeats and without them, since few drawn bars have none.
+fn model_pieces(drawn: [DrawnBar]) -> List<ModelPiece> {
+  [model_piece(drawn), model_piece(drawn.map(bar => bar.unrepeated()))]
+}
 
 fn expect_as_modeled(piece: ModelPiece) {
-  result = respelled(piece.input)
+  result = respell(Source(piece.input))
   expect result.piece.utf8_lossy() == piece.output
 
   // The checker's own model covers the wording for a bar that's filled wrongly.
@@ -288,17 +284,13 @@ fn expect_as_modeled(piece: ModelPiece) {
   })
 }
 
-test "the respelling matches the model's" (first: DrawnBar, others: DrawnBars) {
-  expect_as_modeled(model_piece([first] + others))
-}
-
-test "the respelling of a piece with repeats matches the model's" (drawn: RepeatedBars) {
-  expect_as_modeled(model_piece_with_repeats(drawn))
+test "the respelling matches the model's" (drawn: DrawnBars) {
+  for piece in model_pieces(drawn) { expect_as_modeled(piece) }
 }
 
 test "the halves of a split bar are respelled as the model says" (drawn: DrawnBar) {
   bar = model_bar(drawn)
-  var piece = model_piece([drawn])
+  var piece = model_piece([drawn.unrepeated()])
   for cut in 1..bar.notes.size {
     piece.add(ModelBar { ..bar, start: :partial, notes: copy bar.notes[..cut] })
     piece.add(ModelBar { ..bar, start: :pickup, notes: copy bar.notes[cut..] })
@@ -324,26 +316,30 @@ fn music_of(bytes: [u8]) -> List<Text> {
   events
 }
 
-test "respelling never changes the music" (first: DrawnBar, others: DrawnBars) {
-  input = model_piece([first] + others).input
-  expect music_of(respelled(input).piece) == music_of(input)
+test "respelling never changes the music" (drawn: DrawnBars) {
+  for piece in model_pieces(drawn) {
+    expect music_of(respell(Source(piece.input)).piece) == music_of(piece.input)
+  }
 }
 
-test "respelling its own output changes nothing" (first: DrawnBar, others: DrawnBars) {
-  once = respelled(model_piece([first] + others).input)
-  twice = respelled(once.piece)
-  expect twice.piece == once.piece
-  expect twice.problems.map(problem => problem.message)
-    == once.problems.map(problem => problem.message)
+// Returns the messages, but of an overfull "%" only that it's overfull. Its typed bar's notes may
+// have been cut, so a second run may blame another note, with more to come.
+fn lasting_messages(result: Respelled) -> List<Text> {
+  shortened = parser.parse(Source(result.piece).tokens())
+    .filter(bar => bar.repeat_sign is not none)
+    .map(bar => "bar {bar.number} is overfull")
+  result.problems.map(problem => {
+    shortened.first_where(start => problem.message.starts_with(start)) else problem.message
+  })
 }
 
-test "respelling keeps the music of a repeat, and a second run changes nothing" (
-  drawn: RepeatedBars,
-) {
-  input = model_piece_with_repeats(drawn).input
-  once = respelled(input).piece
-  expect music_of(once) == music_of(input)
-  expect respelled(once).piece == once
+test "respelling its own output changes nothing" (drawn: DrawnBars) {
+  for piece in model_pieces(drawn) {
+    once = respell(Source(piece.input))
+    twice = respell(Source(once.piece))
+    expect twice.piece == once.piece
+    expect lasting_messages(twice) == lasting_messages(once)
+  }
 }
 
 fn ticks_of(length: Fraction) -> Int {
@@ -359,7 +355,7 @@ test "each note that's written is a shape that sits well, or is left for a reaso
   bar = model_bar(drawn)
   if not bar.passes() { return }
 
-  result = respelled(model_piece([drawn]).input)
+  result = respell(Source(model_piece([drawn.unrepeated()]).input))
   var from = bar.time_of(0)
   for note in parser.parse(Source(result.piece).tokens())[0].notes {
     ticks = ticks_of(note.duration())
@@ -374,11 +370,11 @@ test "each note that's written is a shape that sits well, or is left for a reaso
 }
 
 test "what's printed sits well wherever it's played, or else something is reported" (
-  drawn: RepeatedBars,
+  drawn: DrawnBars,
 ) {
   // One mistake would excuse a whole piece, so each bar and its repeats are a piece of their own.
-  for group in drawn {
-    result = respelled(model_piece_with_repeats([group]).input)
+  for drawn_bar in drawn {
+    result = respell(Source(model_piece([drawn_bar]).input))
     if not result.problems.is_empty() { continue }
 
     for bar in parser.parse(Source(result.piece).tokens()) {
@@ -411,6 +407,6 @@ test "every note of a small bar is respelled as the model says" {
     }
   }
 
-  result = respelled(piece.input)
+  result = respell(Source(piece.input))
   expect result.piece.utf8_lossy() == piece.output and result.problems == []
 }
