@@ -3,9 +3,7 @@ import shlex
 import server/scenarios { CommandResult, run_command, write_file }
 import ./helpers { six_eight, three_four, two_four }
 
-fn with_tool(scene: fn()) {
-  scenarios.run(main, autostart: false, files: [("long", two_four + "1/4 1/2")], scene)
-}
+fn with_tool(scene: fn()) { scenarios.run(main, autostart: false, scene) }
 
 test "a correct piece is listed, from standard input" with scenarios {
   with_tool(() => {
@@ -16,6 +14,7 @@ test "a correct piece is listed, from standard input" with scenarios {
 
 test "a mistake in a file is reported with the file's name" with scenarios {
   with_tool(() => {
+    write_file("long", two_four + "1/4 1/2")
     expect run_command("long") == CommandResult {
       exit_code: 1,
       stdout: "bar 1 (overfull): 1/4 1/2\n",
@@ -41,8 +40,9 @@ fn name_in_message(name: Str) -> Text {
 
 test "a message names the file exactly as it was given" with scenarios {
   part = two_four + "1/4 1/4. |\n"
-  files: List<(Str, [u8])> = [("Parts/Viola II.Rhythm", part), (" Faure\u{301}: \"É\\2\" ", part)]
-  scenarios.run(main, autostart: false, files: files, () => {
+  with_tool(() => {
+    write_file("Parts/Viola II.Rhythm", part)
+    write_file(" Faure\u{301}: \"É\\2\" ", part)
     name =
       each("Parts/Viola II.Rhythm", "./Parts//../Parts/Viola II.Rhythm", " Faure\u{301}: \"É\\2\" ")
 
@@ -181,6 +181,7 @@ test "an empty piece doesn't pass" with scenarios {
 
 test "a request for help exits with 0, and checks nothing" with scenarios {
   with_tool(() => {
+    write_file("long", two_four + "1/4 1/2")
     result = run_command("--help long")
     expect result.exit_code == 0 and result.stderr == ""
     expect result.stdout.starts_with("usage: rhythm [options] [FILE]\n")
@@ -302,10 +303,8 @@ test "respelling ignores the beats inside a tuplet" with scenarios {
 }
 
 test "a piece with mistakes is respelled around them" with scenarios {
-  files: List<(Str, [u8])> = [
-    ("Parts/Oboe.rhythm", two_four + "1/8 3/8 | 1/8 3/8 1/8 | 1/12 1/6 2/8 |\n"),
-  ]
-  scenarios.run(main, autostart: false, files: files, () => {
+  with_tool(() => {
+    write_file("Parts/Oboe.rhythm", two_four + "1/8 3/8 | 1/8 3/8 1/8 | 1/12 1/6 2/8 |\n")
     expect run_command("--respell Parts/Oboe.rhythm") == CommandResult {
       exit_code: 1,
       stdout: two_four + "1/8 1/8~ 1/4 | 1/8 3/8 1/8 | 1/12 1/6 1/4 |\n",
@@ -372,8 +371,8 @@ test "a repeat sign is listed as the bar before it" with scenarios {
 
     """
 
-  files: List<(Str, [u8])> = [("drums.rhythm", piece)]
-  scenarios.run(main, autostart: false, files: files, () => {
+  with_tool(() => {
+    write_file("drums.rhythm", piece)
     expect run_command("drums.rhythm") == CommandResult {
       stdout: """
         bar 1: [1/8 1/16 1/16] r1/8 1/8 [1/8. 1/16] 1/4
@@ -426,8 +425,8 @@ test "a tie on a bar's last note is repeated" with scenarios {
 }
 
 test "an overfull repeat is reported under its own number, at the typed note" with scenarios {
-  files: List<(Str, [u8])> = [("a.rhythm", two_four + "1/8 1/8 1/4. |\n% | 1/2 |\n")]
-  scenarios.run(main, autostart: false, files: files, () => {
+  with_tool(() => {
+    write_file("a.rhythm", two_four + "1/8 1/8 1/4. |\n% | 1/2 |\n")
     expect run_command("a.rhythm") == CommandResult {
       exit_code: 1,
       stdout: "bar 1 (overfull): [1/8 1/8] 1/4.\nbar 2 (overfull): [1/8 1/8] 1/4.\nbar 3: 1/2\n",
