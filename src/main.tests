@@ -1,7 +1,7 @@
 // These tests run the real main on a simulated machine. They cover its command line, and those in
 // command/ cover what it prints.
 import server/scenarios { CommandResult, run_command, write_file }
-import ./helpers { six_eight, three_four, two_four }
+import ./helpers { two_four }
 
 pub fn with_tool(scene: fn()) { scenarios.run(main, autostart: false, scene) }
 
@@ -42,171 +42,6 @@ test "a missing file or an unknown option exits with 2" with scenarios {
     expect run_command("x")
       == CommandResult { exit_code: 2, stderr: "rhythm: \"x\": no such file or folder\n" }
     expect run_command("--fast").exit_code == 2
-  })
-}
-
-fn expect_respelled(piece: Str, respelled: Str) {
-  with_tool(() => {
-    expect run_command("--respell", input: piece) == CommandResult { stdout: respelled }
-    expect run_command("--respell -", input: respelled) == CommandResult { stdout: respelled }
-  })
-}
-
-test "respelling keeps a piece's comments, spacing and ties" with scenarios {
-  piece = """
-    # Violin I
-    time 4/4 = 1/4 + 1/4 + 1/4 + 1/4
-    1/8 1/2 1/4. |  1/4. 1/8 2/4 |   # 5/16 in the score
-
-    1/4 1/2 1/8~ 1/8 | 15/16 1/16 ||
-
-    """
-
-  respelled = """
-    # Violin I
-    time 4/4 = 1/4 + 1/4 + 1/4 + 1/4
-    1/8 1/8~ 1/4~ 1/8 1/8~ 1/4 |  1/4. 1/8 1/2 |   # 5/16 in the score
-
-    1/4 1/2 1/8~ 1/8 | 1/2.~ 1/8. 1/16 ||
-
-    """
-
-  expect_respelled(piece, respelled)
-}
-
-test "respelling shows compound and uneven beats" with scenarios {
-  piece = """
-    time 6/8 = 3/8 + 3/8
-    1/2 1/4 | 1/16 5/16 5/16 1/16 |
-    time 9/8 = 3/8 + 3/8 + 3/8
-    9/8 |
-    time 7/8 = 2/8 + 2/8 + 3/8
-    3/8 1/2 | 1/4 3/8 1/4 |
-
-    """
-
-  respelled = """
-    time 6/8 = 3/8 + 3/8
-    1/4.~ 1/8 1/4 | 1/16 1/16~ 1/4 1/4~ 1/16 1/16 |
-    time 9/8 = 3/8 + 3/8 + 3/8
-    1/2.~ 1/4. |
-    time 7/8 = 2/8 + 2/8 + 3/8
-    1/4. 1/8~ 1/4. | 1/4 1/4~ 1/8 1/4 |
-
-    """
-
-  expect_respelled(piece, respelled)
-}
-
-test "respelling splits rests, unless one fills its bar" with scenarios {
-  piece = """
-    time 3/4 = 1/4 + 1/4 + 1/4
-    r1/4. 1/4. | 1/8 r5/8 | r3/4 |
-    time 5/8 = 2/8 + 3/8
-    r5/8 | 5/8 |
-
-    """
-
-  respelled = """
-    time 3/4 = 1/4 + 1/4 + 1/4
-    r1/4 r1/8 1/8~ 1/4 | 1/8 r1/8 r1/2 | r3/4 |
-    time 5/8 = 2/8 + 3/8
-    r5/8 | 1/4~ 1/4. |
-
-    """
-
-  expect_respelled(piece, respelled)
-}
-
-test "respelling lays a pickup and a partial bar against the beats" with scenarios {
-  piece = """
-    time 3/4 = 1/4 + 1/4 + 1/4
-    pickup 1/4.~ | 5/16 7/16 | partial 1/4. |
-
-    """
-
-  respelled = """
-    time 3/4 = 1/4 + 1/4 + 1/4
-    pickup 1/8~ 1/4~ | 1/4~ 1/16 1/8.~ 1/4 | partial 1/4. |
-
-    """
-
-  expect_respelled(piece, respelled)
-}
-
-test "respelling ignores the beats inside a tuplet" with scenarios {
-  piece = """
-    time 2/4 = 1/4 + 1/4
-    3:2(1/4 1/4 1/4) | 3:2(1/16 5/16)~ 3:2(2/16 5:4(r5/16)) |
-
-    """
-
-  respelled = """
-    time 2/4 = 1/4 + 1/4
-    3:2(1/4 1/4 1/4) | 3:2(1/16 1/4~ 1/16)~ 3:2(1/8 5:4(r1/4 r1/16)) |
-
-    """
-
-  expect_respelled(piece, respelled)
-}
-
-test "a piece with mistakes is respelled around them" with scenarios {
-  with_tool(() => {
-    write_file("Parts/Oboe.rhythm", two_four + "1/8 3/8 | 1/8 3/8 1/8 | 1/12 1/6 2/8 |\n")
-    expect run_command("--respell Parts/Oboe.rhythm") == CommandResult {
-      exit_code: 1,
-      stdout: two_four + "1/8 1/8~ 1/4 | 1/8 3/8 1/8 | 1/12 1/6 1/4 |\n",
-      stderr: """
-        Parts/Oboe.rhythm:2:19: bar 2 is overfull: this note exceeds 2/4 by 1/8
-          1/8 3/8 | 1/8 3/8 1/8 | 1/12 1/6 2/8 |
-                            ^^^
-        Parts/Oboe.rhythm:2:25: bar 3: this note can't be respelled
-          1/8 3/8 | 1/8 3/8 1/8 | 1/12 1/6 2/8 |
-                                  ^^^^
-        Parts/Oboe.rhythm:2:30: bar 3: this note can't be respelled
-          1/8 3/8 | 1/8 3/8 1/8 | 1/12 1/6 2/8 |
-                                       ^^^
-
-        """,
-    }
-  })
-}
-
-test "a note is respelled in 16 shapes, but not in 17" with scenarios {
-  with_tool(() => {
-    expect run_command("--respell", input: "time 57/1 = 57/1\r\n56/1 1/1 | 57/1") == CommandResult {
-      exit_code: 1,
-      stdout: "time 57/1 = 57/1\r\n{"2/1..~ ".repeat(15)}2/1.. 1/1 | 57/1",
-      stderr: """
-
-        <stdin>:2:12: bar 2: this note can't be respelled
-          56/1 1/1 | 57/1
-                     ^^^^
-
-        """,
-    }
-  })
-}
-
-test "a piece that can't be parsed isn't respelled" with scenarios {
-  with_tool(() => {
-    expect run_command("--respell", input: two_four + "1/8 3/8 | 1/4 quarter |\n")
-      == CommandResult {
-        exit_code: 1,
-        stderr: """
-          <stdin>:2:15: expected a note such as 1/8, or a rest such as r1/8, but found "quarter"
-            1/8 3/8 | 1/4 quarter |
-                          ^^^^^^^
-
-          """,
-      }
-  })
-}
-
-test "a note that can't be respelled is no mistake without the option" with scenarios {
-  with_tool(() => {
-    expect run_command("", input: two_four + "1/12 5/12")
-      == CommandResult { stdout: "bar 1: 1/12 5/12\n" }
   })
 }
 
@@ -272,13 +107,6 @@ test "a tie on a bar's last note is repeated" with scenarios {
   })
 }
 
-test "respelling prints a repeat sign as it is" with scenarios {
-  expect_respelled(
-    two_four + "1/8 3/8 |  % | %  # 3 times\n| r1/2 |%| 5/16 3/16 |\n",
-    two_four + "1/8 1/8~ 1/4 |  % | %  # 3 times\n| r1/2 |%| 1/4~ 1/16 1/8. |\n",
-  )
-}
-
 test "each half of a split bar has its own beams and tied sounds" with scenarios {
   piece = """
     time 3/4 = 1/4 + 1/4 + 1/4
@@ -326,46 +154,4 @@ test "a pickup that doesn't complete a partial bar takes the next number" with s
         """,
     }
   })
-}
-
-test "a repeat that hides a beat is reported, but only when respelling" with scenarios {
-  piece = "{three_four}1/4 1/2 |\n{six_eight}% |\n"
-  with_tool(() => {
-    expect run_command("--respell", input: piece) == CommandResult {
-      exit_code: 1,
-      stdout: piece,
-      stderr: "<stdin>:4:1: bar 2: this repeat hides a beat, so write it out\n  % |\n  ^\n",
-    }
-
-    expect run_command("", input: piece)
-      == CommandResult { stdout: "bar 1: 1/4 1/2\nbar 2: 1/4 1/2\n" }
-  })
-}
-
-test "each repeat is judged by the shapes that are printed, not those typed" with scenarios {
-  with_tool(() => {
-    expect run_command("--respell", input: "{six_eight}1/4 1/2 | % |\n{three_four}% | % |\n")
-      == CommandResult {
-        exit_code: 1,
-        stdout: "{six_eight}1/4 1/8~ 1/4. | % |\n{three_four}% | % |\n",
-        stderr: """
-          <stdin>:4:1: bar 3: this repeat hides a beat, so write it out
-            % | % |
-            ^
-          <stdin>:4:5: bar 4: this repeat hides a beat, so write it out
-            % | % |
-                ^
-
-          """,
-      }
-  })
-}
-
-test "a repeat in a new meter passes if its shapes sit well, or are in a tuplet" with scenarios {
-  four_four = "time 4/4 = 1/4 + 1/4 + 1/4 + 1/4\n"
-  rest = "time 2/2 = 1/2 + 1/2\n% | 3:2(1/2 1/2 1/2) |\n{four_four}% |\n"
-  expect_respelled(
-    "{four_four}3/8 1/4 3/8 |\n{rest}",
-    "{four_four}1/4. 1/8~ 1/8 1/8~ 1/4 |\n{rest}",
-  )
 }
