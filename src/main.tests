@@ -26,6 +26,11 @@ test "a missing file or an unknown option exits with 2" with scenarios {
   with_tool(() => {
     expect run_command("x")
       == CommandResult { exit_code: 2, stderr: "rhythm: \"x\": no such file or folder\n" }
+    expect run_command("--respell missing.rhythm", input: two_four + "1/2 |\n") == CommandResult {
+      exit_code: 2,
+      stderr: "rhythm: \"missing.rhythm\": no such file or folder\n",
+    }
+
     expect run_command("--fast").exit_code == 2
   })
 }

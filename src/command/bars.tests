@@ -1,6 +1,6 @@
 // Runs the command to see how it lists a piece's bars.
 import server/scenarios { CommandResult, run_command, write_file }
-import ../helpers { two_four }
+import ../helpers { six_eight, three_four, two_four }
 import ../main { with_tool }
 
 test "notes may follow a signature on its line, and run on over several" with scenarios {
@@ -15,6 +15,24 @@ test "notes may follow a signature on its line, and run on over several" with sc
   with_tool(() => {
     expect run_command("", input: piece)
       == CommandResult { stdout: "bar 1: [1/8 1/8] 3:2([1/8 1/8 1/8])\nbar 2: [1/8 1/8 1/8]\n" }
+  })
+}
+
+test "beams keep to uneven beats, even through a tuplet" with scenarios {
+  piece = """
+    time 7/8 = 2/8 + 2/8 + 3/8
+    1/16 1/8 1/8 1/8 1/16 1/16 r1/16 1/8 1/8 | 1/8 3:2(1/8 1/8 1/8) 1/8 1/4. |
+
+    """
+
+  with_tool(() => {
+    expect run_command("-", input: piece) == CommandResult {
+      stdout: """
+        bar 1: [1/16 1/8] 1/8 [1/8 1/16] 1/16 r1/16 [1/8 1/8]
+        bar 2: [1/8 3:2(1/8] 1/8 [1/8) 1/8] 1/4.
+
+        """,
+    }
   })
 }
 
@@ -100,6 +118,25 @@ test "each half of a split bar has its own beams and tied sounds" with scenarios
         bar 3: 1/2.
 
         """,
+    }
+  })
+}
+
+test "a repeat follows a new meter, and after a split bar has only the pickup" with scenarios {
+  music = "% | partial 1/2 | pickup 1/8 1/8 | % |\n"
+  piece = "{three_four}1/8 1/8 1/8 1/8 1/8 1/8 |\n{six_eight}{music}"
+  with_tool(() => {
+    expect run_command("", input: piece) == CommandResult {
+      exit_code: 1,
+      stdout: """
+        bar 1: [1/8 1/8] [1/8 1/8] [1/8 1/8]
+        bar 2: [1/8 1/8 1/8] [1/8 1/8 1/8]
+        bar 3 (partial): 1/2
+        bar 3 (pickup): [1/8 1/8]
+        bar 4 (short): [1/8 1/8]
+
+        """,
+      stderr: "<stdin>:4:30: bar 4 is 1/2 short of 6/8\n  {music}  {" ".repeat(29)}^^^\n",
     }
   })
 }

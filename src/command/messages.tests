@@ -60,6 +60,22 @@ test "every faulty bar is reported, and doesn't upset the next" with scenarios {
   })
 }
 
+test "a rest inside nested tuplets is blamed, after notes with several dots" with scenarios {
+  music = "1/8.. 1/32 3:2(1/4 5:4(1/8 r1/8)) 1/8 | 1/4... 1/32 |\n"
+  with_tool(() => {
+    expect run_command("", input: two_four + music) == CommandResult {
+      exit_code: 1,
+      stdout: "bar 1 (overfull): [1/8.. 1/32] 3:2(1/4 5:4(1/8 r1/8)) 1/8\nbar 2: 1/4... 1/32\n",
+      stderr: """
+        <stdin>:2:28: bar 1 is overfull: this rest exceeds 2/4 by 1/20, with 1 more to come
+          1/8.. 1/32 3:2(1/4 5:4(1/8 r1/8)) 1/8 | 1/4... 1/32 |
+                                     ^^^^
+
+        """,
+    }
+  })
+}
+
 test "an overfull repeat is reported under its own number, at the typed note" with scenarios {
   with_tool(() => {
     write_file("a.rhythm", two_four + "1/8 1/8 1/4. |\n% | 1/2 |\n")
@@ -190,6 +206,15 @@ test "a misplaced repeat sign is a mistake of syntax" with scenarios {
   })
 }
 
+test "a repeated tie that joins a rest is a mistake of syntax" with scenarios {
+  with_tool(() => {
+    expect run_command("", input: two_four + "r1/4 1/4~ | % | 1/2 |\n") == CommandResult {
+      exit_code: 1,
+      stderr: "<stdin>:2:1: a rest can't be tied\n  r1/4 1/4~ | % | 1/2 |\n  ^^^^\n",
+    }
+  })
+}
+
 test "a no-break space is named, since it looks like any other" with scenarios {
   with_tool(() => {
     expect run_command("", input: two_four + "1/4\u{a0}1/4 |") == CommandResult {
@@ -201,6 +226,21 @@ test "a no-break space is named, since it looks like any other" with scenarios {
 
         """,
     }
+  })
+}
+
+test "a stray character is reported first, and a byte order mark takes no column" with scenarios {
+  with_tool(() => {
+    expect run_command("", input: "\u{feff}time 2/4 = 1/4 + 1/8 1/4\u{a0}1/4 |\n")
+      == CommandResult {
+        exit_code: 1,
+        stderr: """
+          <stdin>:1:25: only a comment may have this character (U+00A0)
+            time 2/4 = 1/4 + 1/8 1/4\u{a0}1/4 |
+                                    ^
+
+          """,
+      }
   })
 }
 

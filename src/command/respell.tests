@@ -32,6 +32,14 @@ test "respelling keeps a piece's comments, spacing and ties" with scenarios {
   expect_respelled(piece, respelled)
 }
 
+test "respelling keeps a byte order mark, and each kind of line break" with scenarios {
+  start = "\u{feff}time 2/4 = 1/4 + 1/4\r\n# Fauré 3/8\u{c}"
+  expect_respelled(
+    "{start}1/8 3/8 |\u{2028}2/4 |\r# 2/4\u{85}\tr5/16 3/16 |\u{b}4/8 # fin",
+    "{start}1/8 1/8~ 1/4 |\u{2028}1/2 |\r# 2/4\u{85}\tr1/4 r1/16 1/8. |\u{b}1/2 # fin",
+  )
+}
+
 test "respelling shows compound and uneven beats" with scenarios {
   piece = """
     time 6/8 = 3/8 + 3/8
@@ -205,6 +213,25 @@ test "each repeat is judged by the shapes that are printed, not those typed" wit
 
           """,
       }
+  })
+}
+
+test "a repeat is judged after an overfull one, and a whole bar's rest passes" with scenarios {
+  rest = "{two_four}% |\n{six_eight}% | r6/8 |\n{three_four}% |\n"
+  with_tool(() => {
+    expect run_command("--respell", input: "{three_four}1/4 2/4 |\n{rest}") == CommandResult {
+      exit_code: 1,
+      stdout: "{three_four}1/4 1/2 |\n{rest}",
+      stderr: """
+        <stdin>:2:5: bar 2 is overfull: this note exceeds 2/4 by 1/4
+          1/4 2/4 |
+              ^^^
+        <stdin>:6:1: bar 3: this repeat hides a beat, so write it out
+          % | r6/8 |
+          ^
+
+        """,
+    }
   })
 }
 
