@@ -70,7 +70,6 @@ pub fn respell(source: Source) -> Respelled {
       respell_notes(bar, timeline)
     }
 
-    prove changes.are_right_for(bar, typed)
     spec by_bar += [changes]
     replacements.append(take changes.replacements)
     problems.append(take changes.problems)

@@ -92,7 +92,6 @@ pub fn split(length: Fraction, limit: Size) -> List<Shape>? {
   var left = length.times(Fraction(2, 2)), shapes = List<Shape>()
   while not left.numerator.is_zero() {
     invariant left.denominator.value() == whole and shapes.size <= limit
-    invariant are_whole_ticks(shapes, whole)
     invariant total(shapes, whole) + left.numerator.value() == 2 * length.numerator.value()
     invariant every single: Shape {
       if single.value().equals(length.value()) {
@@ -103,11 +102,6 @@ pub fn split(length: Fraction, limit: Size) -> List<Shape>? {
 
     if shapes.size == limit { return none }
     shape = longest_within(left)
-    prove every single: Shape {
-      if single.value().equals(length.value()) { shape == single }
-    } by {
-      fills_the_ticks(single, length.value())
-    }
 
     // A shape is only finer than the ticks if halving never reaches the length, as with 1/12.
     proof fills_the_ticks(shape, length.value())

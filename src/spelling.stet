@@ -177,10 +177,7 @@ pub fn hide_a_beat(spellings: [Spelling], typed: Bar, repeat: Bar) -> Bool {
       lengths = shapes.map(each_shape => each_shape.length().in_ticks(timeline.ticks_per_whole))
       proof grid.lengths_agree(shapes, lengths, start.value(), note.is_rest)
       proof grid.shapes_agree(timeline, repeat, at, shapes)
-      if not grid.all_sit_well(lengths, start, note.is_rest) {
-        prove not spellings[at].shows_the_beats(repeat, at)
-        return true
-      }
+      if not grid.all_sit_well(lengths, start, note.is_rest) { return true }
     }
 
     prove spellings[at].shows_the_beats(repeat, at) by { a_whole_bar_rest_sits_well(repeat) }

@@ -31,6 +31,7 @@ pub spec fn Timeline.time_after(self, count: Int) -> Int {
   @start.value() + total(@notes[..count])
 }
 
+// How many ticks a whole note has.
 pub spec fn Timeline.whole(self) -> Int { @ticks_per_whole.value() }
 
 // Says whether every length in the bar is counted exactly, and so is the time before it starts.

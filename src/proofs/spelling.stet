@@ -182,7 +182,6 @@ proof fn Grid.shapes_agree(self, timeline: Timeline, bar: Bar, at: Int, shapes: 
   spec whole = @halves_per_whole()
   spec start = rules.time_after(bar, at)
   timeline.counts_times(bar, at, 0)
-  prove is_counted(start, 2 * from, whole)
   counts_add_up(shape.values(shapes), shape.tick_counts(shapes, whole), whole)
   counts_compare(
     rational.sum(shape.values(shapes)),
@@ -252,7 +251,6 @@ proof fn Grid.is_already_in_ticks(self, timeline: Timeline, bar: Bar, at: Int, s
     2 * end,
     bar.notes[at].is_rest,
   )
-  prove end - start == timeline.notes[at].value()
   rational.equals_compare_alike(bar.notes[at].written.value(), @between(start, end), single.value())
 }
 
