@@ -39,8 +39,9 @@ None.
 - A faulty bar is still beamed, from its first beat. Notes past the bar line aren't beamed.
 - If the listing or the respelled piece can't be written, only that is reported, and not the piece's
   mistakes. If it's the mistakes that can't be written, the exit code is still 1.
-- If the file can't be read, the message has no place to jump to, and is the system's own. It has the
-  name in quotes, escapes a quote, a backslash or what isn't printable, and cuts a very long name.
+- If the file can't be read, the message has no place to jump to, and is the system's own. It has
+  the name in quotes, escapes a quote, a backslash or what isn't printable, and cuts a very long
+  name.
 
 ### Lines and characters
 - A line break may be LF, CR LF, CR or a vertical tab, as well as the three that README.md names. A
@@ -78,7 +79,8 @@ None.
 - A note that can't be respelled and a `%` that hides a beat are only mistakes with `--respell`.
   Their bars still pass the check.
 - The limit of 16 shapes is for all of a note's parts together. Tied notes have 16 each.
-- Where a short pickup starts or a short partial bar stops is only a boundary if a beat begins there.
+- Where a short pickup starts or a short partial bar stops is only a boundary if a beat begins
+  there.
 - Any tuplet makes respelling ignore the beats, even one such as `1:1` that changes no length.
 - A rest that's all of a short pickup or partial bar doesn't fill a whole bar, so it's respelled.
   One that fills a whole bar from inside a tuplet, such as `5:4(r5/8)` in 2/4, stays as written.
